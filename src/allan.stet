@@ -1,0 +1,118 @@
+// The overlapping Allan deviation of a recording that may have gaps.
+//
+// A pair is two neighboring averages of `length` readings each. The Allan variance is half the mean
+// of their squared difference, over every place where a pair fits inside one run.
+import parallel
+import ./runs { Run }
+
+// How many readings one average covers.
+pub type Length = Int where 1 <= it
+pub type MinPairs = Int where 1 <= it
+
+pub data Point {
+  length: Length,
+  deviation: F64,
+  pairs: Int,           // Every pair that went into the deviation. They overlap.
+  disjoint_pairs: Int,  // How many of those fit side by side, without sharing a reading.
+}
+
+spec fn pairs_that_fit(all_runs: [Run], length: Int) -> Int {
+  all_runs.sum(run => max(0, run.end - run.start - 2 * length + 1))
+}
+
+spec fn disjoint_pairs_that_fit(all_runs: [Run], length: Length) -> Int {
+  all_runs.sum(run => (run.end - run.start) / (2 * length))
+}
+
+// Returns a point for each of `lengths` that has enough pairs.
+pub fn curve(
+  readings: [F64],
+  follows_gap: [Bool],
+  lengths: [Length],
+  min_pairs: MinPairs,
+) -> List<Point> {
+  require readings.size == follows_gap.size
+
+  spec found = runs.find(readings, follows_gap)
+  claim every point in result {
+    point.pairs == pairs_that_fit(found, point.length)
+      and point.disjoint_pairs == disjoint_pairs_that_fit(found, point.length)
+  }
+
+  claim every point in result { point.pairs >= point.disjoint_pairs >= min_pairs }
+  claim every length in lengths {
+    if disjoint_pairs_that_fit(found, length) >= min_pairs {
+      any point in result { point.length == length }
+    }
+  }
+
+  all_runs = runs.find(readings, follows_gap)
+  parallel
+    .map(lengths, length => measure(readings, all_runs, length, min_pairs))
+    .filter_map(point => point)
+}
+
+fn measure(readings: [F64], all_runs: [Run], length: Length, min_pairs: MinPairs) -> Point? {
+  claim (result is none) == (disjoint_pairs_that_fit(all_runs, length) < min_pairs)
+  claim if result is some(point) {
+    point.length == length
+      and point.pairs == pairs_that_fit(all_runs, length)
+      and point.disjoint_pairs == disjoint_pairs_that_fit(all_runs, length)
+  }
+
+  claim if result is some(point) { point.pairs >= point.disjoint_pairs >= min_pairs }
+
+  disjoint_pairs = all_runs.sum(run => run.size() / (2 * length))
+  if disjoint_pairs < min_pairs { return none }
+
+  var squares = 0.0, pairs = 0
+  for run in all_runs {
+    sum = sum_pairs(readings[run.start..run.end], length)
+    squares += sum.squares
+    pairs += sum.pairs
+  }
+
+  deviation = (squares / (2.0 * F64(pairs))).sqrt() / F64(length)
+  Point { length, deviation, pairs, disjoint_pairs }
+}
+
+// `squares` adds up the squared difference between the totals of each pair's two halves.
+data PairSum { squares: F64, pairs: Int }
+
+// Slides a pair along one run. Readings are subtracted from each other before anything is added up,
+// so that a large constant bias costs no precision.
+fn sum_pairs(run: [F64], length: Length) -> PairSum {
+  claim result.pairs == max(0, run.size - 2 * length + 1)
+
+  if run.size / 2 < length { return PairSum { squares: 0.0, pairs: 0 } }
+
+  var difference = 0.0
+  for i in 0..length { difference += run[i + length] - run[i] }
+
+  var squares = difference * difference, pairs = 1
+  for i in 0..run.size - 2 * length {
+    middle = run[i + length]
+    difference += (run[i + 2 * length] - middle) - (middle - run[i])
+    squares += difference * difference
+    pairs += 1
+  }
+
+  PairSum { squares, pairs }
+}
+
+// Ten to a decade, in hundredths. These are round numbers that are nearly even on a log axis.
+const decade_steps = [100, 125, 160, 200, 250, 320, 400, 500, 640, 800]
+
+// The averaging lengths to try on a recording of this many rows, shortest first.
+pub fn lengths_for(rows: Size) -> List<Length> {
+  var lengths = List<Length>(), decade = 1
+  loop {
+    for step in decade_steps {
+      length = decade * step / 100
+      if length > rows / 2 { return lengths }
+      lengths.push_unique(length)
+    }
+
+    decade *= 10
+  }
+}

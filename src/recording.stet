@@ -1,0 +1,183 @@
+// Reads a recording from CSV, a line at a time: a header, and then a row for each sample.
+import csv
+import ./timing
+
+// Within these sizes, nothing that's worked out from a recording can overflow.
+const largest = 1e100
+const smallest_interval = 1e-100
+
+pub type Rate = F64 where 1e-100 <= it <= 1e100, "has to be a positive number of samples a second"
+
+pub table TimeUnit | seconds: F64 {
+  s                | 1.0
+  ms               | 1e-3
+  us               | 1e-6
+  ns               | 1e-9
+}
+
+// What the user said about the files. Whatever is left out is taken from the header.
+pub data Layout {
+  columns: List<Text> = [],
+  time_column: Text? = none,
+  time_unit: TimeUnit? = none,
+  rate: Rate? = none,
+}
+
+// A missing reading is a NaN.
+pub data Column { name: Text, readings: List<F64> }
+
+// `interval` is the seconds between rows, and `follows_gap` has an entry for each row.
+pub data Recording { interval: F64, follows_gap: List<Bool>, columns: List<Column> }
+
+pub data Invalid { reason: Text }
+
+// Where the time of each row comes from.
+type Timebase = stamps(cell: Int, unit: TimeUnit) | steady(Rate)
+
+// Which cells of a row to use.
+data Plan { timebase: Timebase, reading_cells: List<Int> }
+
+pub type Reader {
+  layout: Layout,
+  rows: csv.LineReader,
+  plan: Plan? = none,  // It's none until the first row.
+  times: List<F64> = [],
+  columns: List<Column> = [],
+}
+
+pub fn Reader.new(take layout: Layout) -> Reader {
+  Reader { layout, rows: csv.named_line_reader(',') }
+}
+
+// Takes a line without its ending.
+pub fn Reader.add_line(edit self, line: [u8]) {
+  if line.trim().is_empty() and not @rows.is_mid_row() {
+    _ = @rows.add_line("\n")
+
+    // With no time stamps to say otherwise, a blank line may stand for a lost sample.
+    if @plan?.timebase is some(:steady(_)) {
+      for edit column in @columns { column.readings.push(F64.nan()) }
+    }
+
+    return
+  }
+
+  @accept(@rows.add_line(concat([line, "\n"])))
+}
+
+pub fn Reader.finish(take self) -> Recording {
+  @accept(@rows.end())
+  plan = @plan else fail Invalid { reason: "there are no rows of readings" }
+  match plan.timebase {
+    :steady(rate) => {
+      follows_gap = List.filled(@columns[0].readings.size, false)
+      Recording { interval: 1.0 / rate, follows_gap, columns: take @columns }
+    }
+    :stamps(_, unit) => {
+      if @times.size < 2 {
+        fail Invalid { reason: "one row isn't enough to find the sample rate" }
+      }
+
+      step = timing.usual_interval(@times)
+      interval = step * unit.seconds
+      if interval < smallest_interval { fail Invalid { reason: "the time steps are too small" } }
+      Recording { interval, follows_gap: timing.find_gaps(@times, step), columns: take @columns }
+    }
+  }
+}
+
+fn Reader.accept(edit self, outcome: csv.LineResult) {
+  match outcome {
+    :need_input => {}
+    :invalid(kind) => fail Invalid { reason: "line {@rows.error_line()}: {kind.message()}" }
+    :row => @add_row()
+  }
+}
+
+fn Reader.add_row(edit self) {
+  if @plan is none {
+    names = @rows.names.map(name => Text(name.trim()))
+    chosen = plan_for(names, @layout)
+    @columns = chosen.reading_cells.map(cell => Column { name: names[cell], readings: [] })
+    @plan = chosen
+  }
+
+  plan = @plan else panic("the plan was just made")
+  if plan.timebase is :stamps(cell, _) {
+    time = number_in(@rows, cell)
+    if @times.last() is some(previous) and time <= previous {
+      fail Invalid { reason: "line {@rows.line}: the time isn't later than the row before" }
+    }
+
+    @times.push(time)
+  }
+
+  for i, cell in plan.reading_cells {
+    reading = if is_missing(@rows.row[cell].trim()) { F64.nan() } else { number_in(@rows, cell) }
+    @columns[i].readings.push(reading)
+  }
+}
+
+fn is_missing(cell: Str) -> Bool {
+  cell.is_empty() or cell.trim_prefix("-").equals_no_case_ascii("nan") or cell == "NA"
+}
+
+fn number_in(rows: csv.LineReader, cell: Int) -> F64 {
+  number = rows.row[cell].trim().to_float()
+  if number is some(value) and value.abs() <= largest { return value }
+  fault = if number is none { "isn't a number" } else { "is too large" }
+  fail Invalid { reason: "line {rows.line}: the {rows.names[cell].trim()} cell {fault}" }
+}
+
+fn plan_for(names: [Text], layout: Layout) -> Plan {
+  if names.all(name => name.to_float() is not none) {
+    fail Invalid { reason: "the first line has to name the columns" }
+  }
+
+  time_cell = if layout.time_column is some(name) {
+    cell_named(names, name)
+  } else {
+    names.find_where(name => names_a_time(name))
+  }
+
+  timebase: Timebase = match (time_cell, layout.rate) {
+    (some(cell), none) => :stamps(cell, layout.time_unit else unit_named_in(names[cell]))
+    (none, some(rate)) => :steady(rate)
+    (none, none) => fail Invalid { reason: "there's no time column, so give --time or --rate" }
+    // A rate would hide the gaps that the time stamps show.
+    (some(_), some(_)) => fail Invalid { reason: "there's a time column, so leave out --rate" }
+  }
+
+  var reading_cells = List<Int>()
+  for name in layout.columns { reading_cells.push_unique(cell_named(names, name)) }
+  if layout.columns.is_empty() {
+    reading_cells = List.filled_by(names.size, cell => Int(cell))
+  }
+
+  reading_cells.retain(cell => cell != time_cell)
+  if reading_cells.is_empty() { fail Invalid { reason: "there's no column of readings" } }
+  Plan { timebase, reading_cells }
+}
+
+fn cell_named(names: [Text], wanted: Str) -> Int {
+  names.find_where(name => name == wanted)
+    else fail Invalid { reason: "there's no column {wanted}, only {names.join(", ")}" }
+}
+
+const not_letters = ascii_set_where(c => not c.is_letter())
+
+fn words_of(name: Str) -> List<Text> {
+  name.lower_ascii().split_in(not_letters).map(word => Text(word))
+}
+
+fn names_a_time(name: Str) -> Bool {
+  name.lower_ascii().contains("time")
+    or name == "t"
+    or name.starts_with("t_")
+    or words_of(name).has("seconds")
+}
+
+// As in `time_ms` or `timestamp [ns]`.
+fn unit_named_in(name: Str) -> TimeUnit {
+  words_of(name).filter_map(word => TimeUnit.from_name(word)).first() else :s
+}

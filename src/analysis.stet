@@ -1,0 +1,53 @@
+// Turns one column of a recording into everything that's reported about that sensor.
+import cli
+import math { pi }
+import ./allan
+import ./recording { Column, Recording }
+import ./runs
+
+// What a recording's readings are measured in. Results are always in degrees an hour.
+pub table RateUnit | degrees_per_hour: F64 {
+  degrees_a_second | 3600.0
+  radians_a_second | 3600.0 * 180.0 / pi
+  degrees_an_hour  | 1.0
+}
+
+pub RateUnit is cli.Cli {
+  degrees_a_second as "deg/s", radians_a_second as "rad/s", degrees_an_hour as "deg/h"
+}
+
+pub data Point {
+  tau: F64,  // The averaging time, in seconds.
+  length: allan.Length,
+  deviation: F64,
+  pairs: Int,
+  disjoint_pairs: Int,
+}
+
+pub data Sensor { name: Text, interval: F64, readings: Int, gaps: Int, points: List<Point> }
+
+pub fn analyze(
+  take name: Text,
+  source: Recording,
+  column: Column,
+  unit: RateUnit,
+  min_pairs: allan.MinPairs,
+) -> Sensor {
+  all_runs = runs.find(column.readings, source.follows_gap)
+  lengths = allan.lengths_for(column.readings.size)
+  points = allan.curve(column.readings, source.follows_gap, lengths, min_pairs).map(point => Point {
+    tau: F64(point.length) * source.interval,
+    length: point.length,
+    deviation: point.deviation * unit.degrees_per_hour,
+    pairs: point.pairs,
+    disjoint_pairs: point.disjoint_pairs,
+  })
+
+  Sensor {
+    name,
+    interval: source.interval,
+    readings: all_runs.sum(run => run.size()),
+    gaps: max(all_runs.size - 1, 0),
+    points,
+  }
+}

@@ -6,10 +6,12 @@ import ./allan
 import ./analysis { RateUnit, Sensor }
 import ./recording { Recording }
 import ./report
+import ./synthetic
 
 // Shows how long averaging helps a motionless gyroscope, and what kinds of noise it has.
 type Command =
   | points(files: Files, Options)  // list the points of each curve as CSV
+  | simulate(Simulation)           // make up a recording with known noise, in deg/s
 
 type Files = List<cli.File> where it.size > 0
 
@@ -23,7 +25,20 @@ data Options {
   min_pairs: allan.MinPairs = 5,       // leave off points with fewer pairs that share no reading
 }
 
+type Amount = F64 where 0.0 <= it <= 1e100, "has to be a number that isn't negative"
+
+data Simulation {
+  out: cli.File?,               // save to this file instead of printing
+  hours: Amount = 4.0,          // how long to record
+  rate: recording.Rate = 50.0,  // samples a second
+  white: Amount = 0.05,         // white noise, in °/√h
+  bias: Amount = 5.0,           // bias instability, in °/h
+  walk: Amount = 20.0,          // random walk, in °/h/√h
+  seed: Int = 1,                // the same seed makes the same recording
+}
+
 Command is cli.Cli
+Simulation is cli.Cli { out as "-o --out FILE", rate as "--rate HZ" }
 
 Options is cli.Cli {
   out as "-o --out FILE",
@@ -77,9 +92,23 @@ fn read_sensors(files: [cli.File], options: Options) -> List<Sensor> {
 
 fn write(text: Str, options: Options) { io.save_or_print(options.out?.path(), add => add(text)) }
 
+fn write_simulation(settings: Simulation) {
+  rows = (settings.hours * 3600.0 * settings.rate).round().to_int()
+    else fail Refusal { message: "that's too many readings to count" }
+  noise = synthetic.Noise { white: settings.white, bias: settings.bias, walk: settings.walk }
+  var gyro = synthetic.Gyro.new(noise, 1.0 / settings.rate, rows, settings.seed)
+  io.save_or_print(settings.out?.path(), add => {
+    add("time,rate\n")
+    for row in 0..rows {
+      add("{F64(row) / settings.rate},{F32(gyro.read() / 3600.0)}\n")
+    }
+  })
+}
+
 fn run(command: Command) {
   match command {
     :points(files, options) => write(report.points_csv(read_sensors(files, options)), options)
+    :simulate(settings) => write_simulation(settings)
   }
 }
 

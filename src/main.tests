@@ -85,3 +85,15 @@ test "a bad recording is named, and nothing is saved" with scenarios {
     expect read_file("out.csv") is none
   })
 }
+
+test "a simulated recording can be read back" with scenarios {
+  with_tool(() => {
+    command = "simulate --hours 0.01 --rate 2.5"
+    expect run_command("{command} -o made.csv") == CommandResult {}
+    expect cells("made.csv", "tau_s") == ["0.4", "0.8", "1.2", "1.6", "2", "2.4", "3.2"]
+    expect cells("made.csv", "pairs")[0] == "89"
+    expect read_file("made.csv") == run_command(command).stdout
+    expect read_file("made.csv") != run_command("{command} --seed 2").stdout
+    expect run_command("simulate --hours 1e30") == refused("that's too many readings to count")
+  })
+}

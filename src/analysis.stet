@@ -2,8 +2,9 @@
 import cli
 import math { pi }
 import ./allan
+import ./confidence
 import ./recording { Column, Recording }
-import ./runs
+import ./runs { Run }
 
 // What a recording's readings are measured in. Results are always in degrees an hour.
 pub table RateUnit | degrees_per_hour: F64 {
@@ -20,6 +21,9 @@ pub data Point {
   tau: F64,  // The averaging time, in seconds.
   length: allan.Length,
   deviation: F64,
+  low: F64,  // The ends of the deviation's 95% interval.
+  high: F64,
+  degrees_of_freedom: F64,
   pairs: Int,
   disjoint_pairs: Int,
 }
@@ -35,13 +39,8 @@ pub fn analyze(
 ) -> Sensor {
   all_runs = runs.find(column.readings, source.follows_gap)
   lengths = allan.lengths_for(column.readings.size)
-  points = allan.curve(column.readings, source.follows_gap, lengths, min_pairs).map(point => Point {
-    tau: F64(point.length) * source.interval,
-    length: point.length,
-    deviation: point.deviation * unit.degrees_per_hour,
-    pairs: point.pairs,
-    disjoint_pairs: point.disjoint_pairs,
-  })
+  points = allan.curve(column.readings, source.follows_gap, lengths, min_pairs)
+    .map(point => with_units_and_band(point, all_runs, source.interval, unit))
 
   Sensor {
     name,
@@ -49,5 +48,30 @@ pub fn analyze(
     readings: all_runs.sum(run => run.size()),
     gaps: max(all_runs.size - 1, 0),
     points,
+  }
+}
+
+fn with_units_and_band(
+  point: allan.Point,
+  all_runs: [Run],
+  interval: F64,
+  unit: RateUnit,
+) -> Point {
+  claim result.length == point.length
+    and result.pairs == point.pairs
+    and result.disjoint_pairs == point.disjoint_pairs
+
+  deviation = point.deviation * unit.degrees_per_hour
+  degrees_of_freedom = confidence.degrees_of_freedom(all_runs, point.length)
+  band = confidence.band(degrees_of_freedom)
+  Point {
+    tau: F64(point.length) * interval,
+    length: point.length,
+    deviation,
+    low: deviation * band.low,
+    high: deviation * band.high,
+    degrees_of_freedom,
+    pairs: point.pairs,
+    disjoint_pairs: point.disjoint_pairs,
   }
 }

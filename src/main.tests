@@ -97,3 +97,12 @@ test "a simulated recording can be read back" with scenarios {
     expect run_command("simulate --hours 1e30") == refused("that's too many readings to count")
   })
 }
+
+// The true variance is from 1/5.024 to 1/0.000982 times what a single pair shows.
+test "each point has a 95% interval" with scenarios {
+  with_tool(() => {
+    arguments = "b.csv -c x {in_degrees_an_hour}"
+    expect cells(arguments, "low_deg_h") == ["0.3154751"]
+    expect cells(arguments, "high_deg_h") == ["22.56389"]
+  })
+}

@@ -5,7 +5,9 @@
   compare the same two stretches of time. So a point reports every pair that it used, but is kept
   only if 5 of them share no sample.
 - **How long is "sustained", and how close is "matching"?** Taken as a factor of 5 in averaging
-  time, within 0.1 of the slope from end to end, and within 0.15 over every doubling or more.
+  time, or 10 for a flat stretch, within 0.1 of the slope from end to end, and within 0.15 over
+  every doubling or more. So a curve with only a narrow valley gets no bias instability, although
+  many data sheets would quote its lowest point.
 - **What is a gap?** Taken as a missing reading, or a time step that is more than 40% off the usual
   one. Nothing is filled in.
 - **"Several units"** is read as several sensors, and not as several units of measure.

@@ -1,0 +1,136 @@
+// Finds the stretches of a curve that show one kind of noise, and reads a figure from each.
+import ./analysis { Point }
+
+// A stretch has to cover a factor of `span` in averaging time. A flat one needs more, since any
+// curve is flat at its lowest point, and scatter can widen that to a factor of 5.
+//
+// A figure is its guide's height in °/h at `read_at` seconds, times `scale` (IEEE Std 952, annex
+// C).
+pub table Kind | title: Str         | slope: F64 | span: Int | read_at: F64 | scale: F64  | unit: Str {
+  white        | "white noise"      | -0.5       | 5         | 1.0          | 1.0 / 60.0  | "°/√h"
+  bias         | "bias instability" | 0.0        | 10        | 1.0          | 1.0 / 0.664 | "°/h"
+  walk         | "random walk"      | 0.5        | 5         | 3.0          | 60.0        | "°/h/√h"
+}
+
+// The indexes of a stretch's end points, which are both in it.
+pub data Stretch { first: Size, last: Size } where first < last
+
+// `low` and `high` are read in the same way as `value`, from the edges of the curve's band.
+pub data Figure { kind: Kind, stretch: Stretch, value: F64, low: F64, high: F64 }
+
+// The slope between two points on logarithmic axes.
+fn slope(from: Point, to: Point) -> F64 {
+  (to.deviation / from.deviation).ln() / (F64(to.length) / F64(from.length)).ln()
+}
+
+spec fn textbook_slope(kind: Kind) -> F64 {
+  match kind {
+    :white => -0.5
+    :bias => 0.0
+    :walk => 0.5
+  }
+}
+
+// The rule for quoting a figure. The slope from end to end isn't enough, because the valley between
+// white noise and a random walk has level ends without being flat.
+spec fn is_sustained(points: [Point], first: Int, last: Int, kind: Kind) -> Bool {
+  0 <= first < last < points.size
+    and points[last].length >= points[first].length * if kind is :bias { 10 } else { 5 }
+    and (slope(points[first], points[last]) - textbook_slope(kind)).abs() <= 0.1
+    and every j in first..last + 1 {
+      every i in first..j {
+        if points[j].length >= 2 * points[i].length {
+          (slope(points[i], points[j]) - textbook_slope(kind)).abs() <= 0.15
+        }
+      }
+    }
+}
+
+const end_to_end_tolerance = 0.1
+const local_tolerance = 0.15
+
+fn holds_slope(points: [Point], first: Size, last: Size, kind: Kind) -> Bool {
+  require first < last < points.size
+
+  claim result == is_sustained(points, first, last, kind)
+
+  prove identical(kind.slope, textbook_slope(kind))
+
+  if points[last].length < kind.span * points[first].length { return false }
+  if not (slope(points[first], points[last]) - kind.slope).abs() <= end_to_end_tolerance {
+    return false
+  }
+
+  for j in first..last + 1 {
+    for i in first..j {
+      // Between points that are closer than a doubling, the slope is mostly scatter.
+      if points[j].length < 2 * points[i].length { continue }
+      if not (slope(points[i], points[j]) - kind.slope).abs() <= local_tolerance { return false }
+    }
+  }
+
+  true
+}
+
+// The earliest stretch from `start` on, since it's the best measured, taken as far as it holds.
+fn find_stretch(points: [Point], start: Size, kind: Kind) -> Stretch? {
+  claim if result is some(found) {
+    found.first >= start and is_sustained(points, found.first, found.last, kind)
+  }
+
+  claim if result is none {
+    every first in start..points.size {
+      every last in first + 1..points.size { not is_sustained(points, first, last, kind) }
+    }
+  }
+
+  for first in start..points.size {
+    for last in reverse first + 1..points.size {
+      if holds_slope(points, first, last, kind) { return Stretch { first, last } }
+    }
+  }
+
+  none
+}
+
+// Returns at most one figure of each kind.
+pub fn figures(points: [Point]) -> List<Figure> {
+  claim every figure in result {
+    is_sustained(points, figure.stretch.first, figure.stretch.last, figure.kind)
+  }
+
+  var found = List<Figure>(), start = 0
+  for kind in Kind.all {
+    stretch = find_stretch(points, start, kind) else continue
+    inside = points[stretch.first..stretch.last + 1]
+    found.push(Figure {
+      kind,
+      stretch,
+      value: fit(inside, kind, point => point.deviation),
+      low: fit(inside, kind, point => point.low),
+      high: fit(inside, kind, point => point.high),
+    })
+
+    // A rise or a shelf before the white noise comes from the sensor's filter, and isn't drift.
+    if kind is :white { start = stretch.first }
+  }
+
+  found
+}
+
+// Fits a line of exactly the kind's slope, trusting each point by its degrees of freedom.
+fn fit(points: [Point], kind: Kind, height: fn(Point) -> F64) -> F64 {
+  var total = 0.0, weight = 0.0
+  for point in points {
+    total += point.degrees_of_freedom
+      * (height(point).ln() + kind.slope * (kind.read_at / point.tau).ln())
+    weight += point.degrees_of_freedom
+  }
+
+  (total / weight).exp() * kind.scale
+}
+
+// The height of the figure's guide line, in °/h.
+pub fn Figure.guide_at(self, tau: F64) -> F64 {
+  @value / @kind.scale * (tau / @kind.read_at).pow(@kind.slope)
+}

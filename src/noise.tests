@@ -1,0 +1,102 @@
+import ./allan
+import ./helpers { simulated }
+import ./synthetic { Noise }
+
+// A curve without scatter, from 0.1 to 10,000 seconds.
+fn ideal(deviation_at: fn(F64) -> F64) -> List<Point> {
+  allan.lengths_for(200_000).map(length => {
+    tau = F64(length) / 10.0
+    deviation = deviation_at(tau)
+    Point {
+      tau,
+      length,
+      deviation,
+      low: deviation,
+      high: deviation,
+      degrees_of_freedom: 1e6 / tau,
+      pairs: 9,
+      disjoint_pairs: 9,
+    }
+  })
+}
+
+fn kinds(points: [Point]) -> List<Kind> { figures(points).map(figure => figure.kind) }
+
+fn quotes(points: [Point]) -> List<Text> {
+  figures(points).map(figure => "{figure.value.to_fixed(3)} {figure.kind.unit}")
+}
+
+test "a straight line gives its textbook figure, and no other" {
+  expect quotes(ideal(tau => 0.2 / (tau / 3600.0).sqrt())) == ["0.200 °/√h"]
+  expect quotes(ideal(_ => 0.664 * 5.0)) == ["5.000 °/h"]
+  expect quotes(ideal(tau => 30.0 * (tau / 3600.0 / 3.0).sqrt())) == ["30.000 °/h/√h"]
+}
+
+test "a guide lies on the line that it was fitted to" {
+  wanted = each(Kind.all).slope
+  points = ideal(tau => 7.0 * tau.pow(wanted))
+  expect figures(points)[0].guide_at(40.0).is_near(7.0 * 40.0.pow(wanted), 1e-9)
+}
+
+test "other slopes give no figure" {
+  other = each(-1.0, -0.62, -0.38, -0.12, 0.12, 0.38, 0.62, 1.0)
+  expect kinds(ideal(tau => tau.pow(other))).is_empty()
+}
+
+test "the bottom of a valley isn't bias instability" {
+  expect kinds(ideal(tau => (30.0 / tau + tau / 30.0).sqrt())) == [:white, :walk]
+}
+
+test "a slope has to last for a factor of 5, and a flat stretch for a factor of 10" {
+  falling = ideal(tau => 1.0 / tau.sqrt())
+  expect kinds(falling[..4]).is_empty() and kinds(falling[..5]) == [:white]
+
+  flat = ideal(_ => 1.0)
+  expect kinds(flat[..7]).is_empty() and kinds(flat[..8]) == [:bias]
+  expect kinds([]).is_empty()
+}
+
+test "a spike ends a stretch" {
+  points = ideal(tau => if tau == 10.0 { 2.0 } else { 1.0 })
+  expect points[figures(points)[0].stretch.last].tau == 8.0
+}
+
+test "a filter's shelf before the white noise isn't bias instability" {
+  expect kinds(ideal(tau => 1.0 / max(tau, 2.0).sqrt())) == [:white]
+}
+
+test "a stuck sensor gives no figure" { expect kinds(ideal(_ => 0.0)).is_empty() }
+
+// The three are far enough apart that each has a stretch of its own, which takes a long recording.
+// Each stretch has a little of its neighbors' noise in it, so the figures may read 20% high.
+test "a sensor with all three kinds of noise gets each one back" {
+  noise = Noise { white: 0.06, bias: 5.0, walk: 18.0 }
+  found = figures(simulated(noise, 4_000_000, each(1..4)).points)
+  expect found.map(figure => figure.kind) == [:white, :bias, :walk]
+  for i, truth in [noise.white, noise.bias, noise.walk] {
+    expect found[i].low < found[i].value < found[i].high < 2.0 * found[i].low
+    expect found[i].low / 1.2 <= truth <= found[i].high
+  }
+}
+
+// In how many of 300 short recordings a kind of noise is quoted.
+fn times_quoted(kind: Kind, noise: Noise) -> Int {
+  List
+    .filled_by(300, seed => kinds(simulated(noise, 10_000, seed).points))
+    .count(found => found.has(kind))
+}
+
+test "one kind of noise is always found, and never taken for another" {
+  (present, noise) = each(
+    (Kind.white, Noise { white: 1.0 }),
+    (Kind.bias, Noise { bias: 1.0 }),
+    (Kind.walk, Noise { walk: 1.0 }),
+  )
+  for kind in Kind.all {
+    expect times_quoted(kind, noise) == if kind == present { 300 } else { 0 }
+  }
+}
+
+test "scatter turns a valley into bias instability in at most 1% of recordings" {
+  expect times_quoted(:bias, Noise { white: 1.0, walk: each(120.0, 400.0, 1200.0) }) <= 3
+}

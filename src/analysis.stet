@@ -75,3 +75,11 @@ fn with_units_and_band(
     disjoint_pairs: point.disjoint_pairs,
   }
 }
+
+// The point that's surest to be low. The lowest one is often just a dip in the scatter of the tail.
+pub fn Sensor.best_point(self) -> Point? { @points.min_by(point => point.high) }
+
+// Whether some longer average is worse than `best` by more than the bands can explain.
+pub fn Sensor.rises_after(self, best: Point) -> Bool {
+  @points.any(point => point.tau > best.tau and point.low > best.high)
+}

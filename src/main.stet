@@ -10,6 +10,7 @@ import ./synthetic
 
 // Shows how long averaging helps a motionless gyroscope, and what kinds of noise it has.
 type Command =
+  | report(files: Files, Options)  // print each sensor's points and noise figures
   | points(files: Files, Options)  // list the points of each curve as CSV
   | simulate(Simulation)           // make up a recording with known noise, in deg/s
 
@@ -107,6 +108,7 @@ fn write_simulation(settings: Simulation) {
 
 fn run(command: Command) {
   match command {
+    :report(files, options) => write(report.text(read_sensors(files, options)), options)
     :points(files, options) => write(report.points_csv(read_sensors(files, options)), options)
     :simulate(settings) => write_simulation(settings)
   }

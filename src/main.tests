@@ -106,3 +106,22 @@ test "each point has a 95% interval" with scenarios {
     expect cells(arguments, "high_deg_h") == ["22.56389"]
   })
 }
+
+test "a report gives the gaps, and the pairs of each point" with scenarios {
+  with_tool(() => {
+    expect run_command("report a.csv --unit deg/h --min-pairs 3").stdout == """
+      a: 9 readings at 1 Hz, 1 gap
+
+      τ (s)  deviation (°/h)  95% from     to  pairs  disjoint
+          1            1.414    0.8929  3.333      7         4
+
+      white noise       not seen
+      bias instability  not seen
+      random walk       not seen
+
+      Averaging helps up to about 1 s, where the deviation is 1.41 °/h.
+      The curve doesn't turn up within this recording.
+
+      """
+  })
+}

@@ -11,8 +11,22 @@ pub fn significant(number: F64, digits: Int) -> Text {
   (with_exponent.to_float() else panic("printf writes a number")).without_exponent()
 }
 
+// The same, but it keeps trailing zeros, which show how precise a measurement is.
+pub fn measured(number: F64, digits: Int) -> Text {
+  require 1 <= digits <= 15
+
+  if not 1e-5 <= number.abs() < 10.0.powi(digits - 1) { return significant(number, digits) }
+  (printf.format("%#.*g", [:int(digits), :float(number)]) catch _ {
+    panic("the format is valid")
+  }).trim_suffix(".")
+}
+
 expect significant(0.012345, 3) == "0.0123"
 expect significant(98765.0, 3) == "98800"
 expect significant(0.09999999, 3) == "0.1"
 expect significant(1.5e-9, 2) == "1.5e-09"
 expect significant(0.0, 3) == "0"
+expect measured(7.0, 4) == "7.000"
+expect measured(0.09999999, 3) == "0.100"
+expect measured(99.99, 3) == "100"
+expect measured(98765.0, 3) == "98800"

@@ -1,7 +1,10 @@
 // Writes the results as text.
 import csv
+import printf
+import unicode
 import ./analysis { Sensor }
-import ./numbers { significant }
+import ./noise { Figure, Kind }
+import ./numbers { measured, significant }
 
 pub fn points_csv(sensors: [Sensor]) -> Text {
   var out = csv.Writer.for_people(',', line_ending: :lf)
@@ -25,4 +28,77 @@ pub fn points_csv(sensors: [Sensor]) -> Text {
   }
 
   out.take_text()
+}
+
+pub fn text(sensors: [Sensor]) -> Text { sensors.map(sensor => section(sensor)).join("\n") }
+
+// As in "720,000 readings at 50 Hz, 2 gaps".
+pub fn extent(sensor: Sensor) -> Text {
+  readings = if sensor.readings == 1 {
+    "1 reading"
+  } else {
+    "{sensor.readings.with_commas()} readings"
+  }
+
+  rate = significant(1.0 / sensor.interval, 4)
+  "{readings} at {rate} Hz, {sensor.gaps.with_noun("gap", "gaps")}"
+}
+
+fn section(sensor: Sensor) -> Text {
+  heading = "{printf.replace_control_chars(sensor.name)}: {extent(sensor)}\n"
+  best = sensor.best_point() else return "{heading}\nNo averaging time has enough pairs.\n"
+  outlook = if sensor.rises_after(best) {
+    "Longer averages get worse."
+  } else {
+    "The curve doesn't turn up within this recording."
+  }
+
+  advice = "Averaging helps up to about {significant(best.tau, 3)} s, where the deviation is {measured(best.deviation, 3)} °/h.\n{outlook}\n"
+  [heading, points_table(sensor), figures_table(sensor), advice].join("\n")
+}
+
+fn points_table(sensor: Sensor) -> Text {
+  var rows: List<List<Text>> = [["τ (s)", "deviation (°/h)", "95% from", "to", "pairs", "disjoint"]]
+  for point in sensor.points {
+    rows.push([
+      significant(point.tau, 4),
+      measured(point.deviation, 4),
+      measured(point.low, 4),
+      measured(point.high, 4),
+      point.pairs.with_commas(),
+      point.disjoint_pairs.with_commas(),
+    ])
+  }
+
+  unicode.format_table(rows, [:right; 6])
+}
+
+fn figures_table(sensor: Sensor) -> Text {
+  figures = noise.figures(sensor.points)
+  var rows = List<List<Text>>()
+  for kind in Kind.all {
+    figure = figures.first_where(found => found.kind == kind) else {
+      rows.push([kind.title, "not seen"])
+      continue
+    }
+
+    rows.push([
+      kind.title,
+      quote(figure),
+      "(scatter {measured(figure.low, 3)} to {measured(figure.high, 3)})",
+      "from τ = {stretch_times(sensor, figure)}",
+    ])
+  }
+
+  unicode.format_table(rows, [])
+}
+
+// As in "5.12 °/h".
+pub fn quote(figure: Figure) -> Text { "{measured(figure.value, 3)} {figure.kind.unit}" }
+
+// As in "2 to 40 s".
+pub fn stretch_times(sensor: Sensor, figure: Figure) -> Text {
+  first = significant(sensor.points[figure.stretch.first].tau, 3)
+  last = significant(sensor.points[figure.stretch.last].tau, 3)
+  "{first} to {last} s"
 }

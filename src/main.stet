@@ -4,12 +4,14 @@ import io
 import system
 import ./allan
 import ./analysis { RateUnit, Sensor }
+import ./chart
 import ./recording { Recording }
 import ./report
 import ./synthetic
 
 // Shows how long averaging helps a motionless gyroscope, and what kinds of noise it has.
 type Command =
+  | plot(files: Files, Options)    // draw the sensors' curves and noise figures as SVG
   | report(files: Files, Options)  // print each sensor's points and noise figures
   | points(files: Files, Options)  // list the points of each curve as CSV
   | simulate(Simulation)           // make up a recording with known noise, in deg/s
@@ -108,6 +110,7 @@ fn write_simulation(settings: Simulation) {
 
 fn run(command: Command) {
   match command {
+    :plot(files, options) => write(chart.svg(read_sensors(files, options)), options)
     :report(files, options) => write(report.text(read_sensors(files, options)), options)
     :points(files, options) => write(report.points_csv(read_sensors(files, options)), options)
     :simulate(settings) => write_simulation(settings)
@@ -119,6 +122,8 @@ fn main() -> u8 {
   run(command) catch e {
     return match e {
       Refusal(refusal) => io.report(1, "allan: {system.unquoted_line(refusal.message)}")
+      chart.NothingToPlot(_) =>
+        io.report(1, "allan: no point has enough pairs and a deviation above zero")
       io.Error(reason) => io.report(1, "allan: {reason}")
     }
   }

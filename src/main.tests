@@ -125,3 +125,11 @@ test "a report gives the gaps, and the pairs of each point" with scenarios {
       """
   })
 }
+
+test "a plot needs at least one point" with scenarios {
+  with_tool(() => {
+    expect run_command("plot a.csv --min-pairs 1").stdout.starts_with("<svg ")
+    expect run_command("plot a.csv")
+      == refused("no point has enough pairs and a deviation above zero")
+  })
+}

@@ -1,0 +1,34 @@
+import ./helpers { simulated }
+import ./synthetic { Noise }
+
+fn white_sensor(seed: Int) -> Sensor { simulated(Noise { white: 0.5 }, 10_000, seed) }
+
+test "each sensor has a band and a curve, and each point tells its pairs" {
+  sensors = [white_sensor(1), white_sensor(2)]
+  picture = svg(sensors)
+  expect picture.count("class='band'") == 2 and picture.count("class=\"curve\"") == 2
+  expect picture.count("<circle") == sensors.sum(sensor => sensor.points.size)
+  expect picture.count(" at 100 s; pairs: 8,001 (5 disjoint)</title>") == 2
+}
+
+test "a point of zero is left out, and the curve isn't drawn across it" {
+  var sensor = white_sensor(1)
+  sensor.points[3] = Point { ..sensor.points[3], deviation: 0.0, low: 0.0, high: 0.0 }
+  picture = svg([sensor])
+  expect picture.count("class=\"curve\"") == 2
+  expect picture.count("<circle") == sensor.points.size - 1
+  expect not picture.contains("NaN") and not picture.contains("inf")
+}
+
+test "a stuck sensor alone can't be plotted" {
+  expect svg([simulated(Noise {}, 100, 1)]) fails NothingToPlot {}
+}
+
+test "a name can't add markup" {
+  picture = svg([Sensor { ..white_sensor(1), name: "<script>&\u{1}" }])
+  expect not picture.contains("<script") and not picture.contains("\u{1}")
+}
+
+test "no two of many sensors share a color" {
+  expect Set.of(List.filled_by(100, i => color_of(i))).size == 100
+}

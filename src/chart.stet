@@ -1,8 +1,13 @@
 // Draws the sensors' curves as SVG.
+part guides
+
 import markup
 import ./analysis { Point, Sensor }
 import ./axis { Axis }
+import ./labels { Area, Spot }
+import ./noise { Figure }
 import ./numbers { measured, significant }
+import ./report
 
 // The edges of the plot, in pixels.
 const width = 1000.0
@@ -49,8 +54,8 @@ pub fn svg(sensors: [Sensor]) -> Text {
     <title>Sensor noise over time</title>
     <rect width="100%" height="100%" fill="#fff"/>
     <text x="{px(left)}" y="36" font-size="21" font-weight="bold">Sensor noise over time</text>
-    <text x="{px(left)}" y="58" fill="#666">Overlapping Allan deviation, with 95% bands.</text>
-    {plane.grid()}{bands}{curves}</svg>
+    <text x="{px(left)}" y="58" fill="#666">Overlapping Allan deviation, with 95% bands. Each dashed guide is fitted to the stretch between its ticks.</text>
+    {plane.grid()}{bands}{curves}{plane.guides(sensors)}</svg>
 
     """
 
@@ -67,9 +72,13 @@ fn color_of(index: Int) -> Text {
 
 fn px(pixels: F64) -> Text { pixels.to_fixed(1).trim_suffix(".0") }
 
-fn Plane.at(self, tau: F64, deviation: F64) -> Text {
-  "{px(@x.pixel(tau))},{px(@y.pixel(deviation))}"
+fn coordinates(spot: Spot) -> Text { "{px(spot.x)},{px(spot.y)}" }
+
+fn Plane.spot(self, tau: F64, deviation: F64) -> Spot {
+  Spot { x: @x.pixel(tau), y: @y.pixel(deviation) }
 }
+
+fn Plane.at(self, tau: F64, deviation: F64) -> Text { coordinates(@spot(tau, deviation)) }
 
 fn Plane.grid(self) -> Html {
   var parts = List<Html>()

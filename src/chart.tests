@@ -32,3 +32,10 @@ test "a name can't add markup" {
 test "no two of many sensors share a color" {
   expect Set.of(List.filled_by(100, i => color_of(i))).size == 100
 }
+
+test "only a figure that was found gets a guide and a label" {
+  picture = svg([white_sensor(1), simulated(Noise { walk: 300.0 }, 10_000, 1)])
+  expect picture.count("class=\"guide\"") == 2 and picture.count("class=\"label\"") == 2
+  expect picture.contains(" °/√h</text>") and picture.contains(" °/h/√h</text>")
+  expect not picture.contains(" °/h</text>")
+}

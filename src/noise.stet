@@ -118,16 +118,24 @@ pub fn figures(points: [Point]) -> List<Figure> {
   found
 }
 
-// Fits a line of exactly the kind's slope, trusting each point by its degrees of freedom.
+// Fits a line of exactly the kind's slope.
 fn fit(points: [Point], kind: Kind, height: fn(Point) -> F64) -> F64 {
   var total = 0.0, weight = 0.0
-  for point in points {
-    total += point.degrees_of_freedom
-      * (height(point).ln() + kind.slope * (kind.read_at / point.tau).ln())
-    weight += point.degrees_of_freedom
+  for i, point in points {
+    trust = trust_in(points, i, kind)
+    total += trust * (height(point).ln() + kind.slope * (kind.read_at / point.tau).ln())
+    weight += trust
   }
 
   (total / weight).exp() * kind.scale
+}
+
+// One over a point's expected squared error, as a share of its height. Some of that is scatter. The
+// rest is other noise at the ends of the stretch, which lifts a point by about as much as it bends
+// the slope there.
+fn trust_in(points: [Point], index: Int, kind: Kind) -> F64 {
+  bend = slope(points[max(index - 1, 0)], points[min(index + 1, points.size - 1)]) - kind.slope
+  1.0 / (0.5 / points[index].degrees_of_freedom + bend * bend)
 }
 
 // The height of the figure's guide line, in °/h.

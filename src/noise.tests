@@ -38,6 +38,12 @@ test "a guide lies on the line that it was fitted to" {
   expect figures(points)[0].guide_at(40.0).is_near(7.0 * 40.0.pow(wanted), 1e-9)
 }
 
+test "a flat guide lies on the floor, and isn't lifted by the ends of its stretch" {
+  points = ideal(tau => (1.0 / tau + 1.0 + tau / 3000.0).sqrt())
+  bias = figures(points).first_where(figure => figure.kind is :bias) else panic("it's flat")
+  expect bias.guide_at(1.0).is_near(1.0, 0.03)
+}
+
 test "other slopes give no figure" {
   other = each(-1.0, -0.62, -0.38, -0.12, 0.12, 0.38, 0.62, 1.0)
   expect kinds(ideal(tau => tau.pow(other))).is_empty()

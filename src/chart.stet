@@ -1,5 +1,5 @@
 // Draws the sensors' curves as SVG.
-part guides
+part guides, legend
 
 import markup
 import ./analysis { Point, Sensor }
@@ -48,14 +48,14 @@ pub fn svg(sensors: [Sensor]) -> Text {
     }
   }
 
-  height = bottom + 70.0
+  height = legend_bottom(sensors) + 16.0
   picture: Html = """
     <svg xmlns="http://www.w3.org/2000/svg" width="{px(width)}" height="{px(height)}" viewBox="0 0 {px(width)} {px(height)}" font-family="Helvetica, Arial, sans-serif" font-size="13" fill="#222">
     <title>Sensor noise over time</title>
     <rect width="100%" height="100%" fill="#fff"/>
     <text x="{px(left)}" y="36" font-size="21" font-weight="bold">Sensor noise over time</text>
     <text x="{px(left)}" y="58" fill="#666">Overlapping Allan deviation, with 95% bands. Each dashed guide is fitted to the stretch between its ticks.</text>
-    {plane.grid()}{bands}{curves}{plane.guides(sensors)}</svg>
+    {plane.grid()}{bands}{curves}{plane.guides(sensors)}{legend(sensors)}</svg>
 
     """
 

@@ -37,5 +37,23 @@ test "only a figure that was found gets a guide and a label" {
   picture = svg([white_sensor(1), simulated(Noise { walk: 300.0 }, 10_000, 1)])
   expect picture.count("class=\"guide\"") == 2 and picture.count("class=\"label\"") == 2
   expect picture.contains(" °/√h</text>") and picture.contains(" °/h/√h</text>")
-  expect not picture.contains(" °/h</text>")
+  expect picture.count(">bias instability<") == 1  // That's the legend's heading.
+}
+
+test "the legend has every sensor, even one with no curve" {
+  brief = simulated(Noise { white: 0.5 }, 5, 2)
+  picture = svg([white_sensor(1), brief])
+  expect picture.contains(">seed 1<") and picture.contains(">10,000 readings at 10 Hz, 0 gaps<")
+  expect picture.count(">not seen<") == 2 and picture.contains(" s or more<")
+  expect picture.count(" s, ±") == 1
+  expect picture.contains(">seed 2<") and picture.contains(">too few pairs for any point<")
+}
+
+test "a long name keeps its end" {
+  expect shortened("é".repeat(60) + "z") == "…" + "é".repeat(40) + "z"
+}
+
+test "scatter is half the band, rounded up" {
+  stretch = noise.Stretch { first: 0, last: 9 }
+  expect scatter(Figure { kind: :walk, stretch, value: 50.0, low: 45.0, high: 57.5 }) == "±13%"
 }

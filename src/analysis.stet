@@ -76,6 +76,9 @@ fn with_units_and_band(
   }
 }
 
+// Whether the readings never change between gaps, as when a sensor has failed.
+pub fn Sensor.is_stuck(self) -> Bool { @points.first()?.deviation == 0.0 }
+
 // The point that's surest to be low. The lowest one is often just a dip in the scatter of the tail.
 pub fn Sensor.best_point(self) -> Point? { @points.min_by(point => point.high) }
 

@@ -24,6 +24,11 @@ test "a stuck sensor alone can't be plotted" {
   expect svg([simulated(Noise {}, 100, 1)]) fails NothingToPlot {}
 }
 
+test "the legend says why a stuck sensor has no curve" {
+  expect svg([white_sensor(1), simulated(Noise {}, 100, 2)]).count(">the readings never change<")
+    == 1
+}
+
 test "a name can't add markup" {
   picture = svg([Sensor { ..white_sensor(1), name: "<script>&\u{1}" }])
   expect not picture.contains("<script") and not picture.contains("\u{1}")

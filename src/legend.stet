@@ -48,6 +48,7 @@ fn legend_row(sensor: Sensor, color: Str, y: F64) -> Html {
 
 fn findings(sensor: Sensor) -> List<Cell> {
   best = sensor.best_point() else return [Cell { main: "too few pairs for any point" }]
+  if sensor.is_stuck() { return [Cell { main: "the readings never change" }] }
   figures = noise.figures(sensor.points)
   var cells = noise.Kind.all.map(kind => match figures.first_where(figure => figure.kind == kind) {
     some(figure) => Cell {

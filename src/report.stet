@@ -53,7 +53,13 @@ fn section(sensor: Sensor) -> Text {
     "The curve doesn't turn up within this recording."
   }
 
-  advice = "Averaging helps up to about {significant(best.tau, 3)} s, where the deviation is {measured(best.deviation, 3)} °/h.\n{outlook}\n"
+  lowest = "{significant(best.tau, 3)} s, where the deviation is {measured(best.deviation, 3)} °/h"
+  advice = if sensor.is_stuck() {
+    "The readings never change.\n"
+  } else {
+    "Averaging helps up to about {lowest}.\n{outlook}\n"
+  }
+
   [heading, points_table(sensor), figures_table(sensor), advice].join("\n")
 }
 

@@ -17,6 +17,10 @@ test "averaging helps until a random walk takes over" {
   expect text([sensor]).ends_with("Longer averages get worse.\n")
 }
 
+test "a stuck sensor gets no advice on averaging" {
+  expect text([simulated(Noise {}, 100, 1)]).ends_with("not seen\n\nThe readings never change.\n")
+}
+
 test "a recording that's too short says so" {
   expect text([simulated(Noise {}, 1, 1)])
     == "seed 1: 1 reading at 10 Hz, 0 gaps\n\nNo averaging time has enough pairs.\n"

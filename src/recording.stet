@@ -155,7 +155,10 @@ fn plan_for(names: [Text], layout: Layout) -> Plan {
   }
 
   reading_cells.retain(cell => cell != time_cell)
-  if reading_cells.is_empty() { fail Invalid { reason: "there's no column of readings" } }
+  if reading_cells.is_empty() {
+    fail Invalid { reason: "there's no comma-separated column of readings" }
+  }
+
   Plan { timebase, reading_cells }
 }
 

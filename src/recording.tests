@@ -53,7 +53,7 @@ test "a file that can't be a recording is refused" {
   expect refusal("t,x\n0,1") == "one row isn't enough to find the sample rate"
   expect refusal("t,x\n0,1\n1e-200,1") == "the time steps are too small"
   expect refusal("0,1\n1,2") == "the first line has to name the columns"
-  expect refusal("t\n0\n1") == "there's no column of readings"
+  expect refusal(each("t\n0\n1", "time;x\n0;1")) == "there's no comma-separated column of readings"
   expect refusal("x\n1") == "there's no time column, so give --time or --rate"
   expect refusal("t,x\n0,1", Layout { rate: 1.0 }) == "there's a time column, so leave out --rate"
   expect refusal("t,x\n0,1", Layout { columns: ["y"] }) == "there's no column y, only t, x"

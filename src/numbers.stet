@@ -7,7 +7,7 @@ pub fn significant(number: F64, digits: Int) -> Text {
 
   with_exponent = printf.format_double(number, 'e', digits - 1)
   if number == 0.0 { return "0" }
-  if not 1e-5 <= number.abs() < 1e9 { return with_exponent }
+  if not 1e-5 <= number.abs() < 1e7 { return with_exponent }
   (with_exponent.to_float() else panic("printf writes a number")).without_exponent()
 }
 
@@ -25,6 +25,7 @@ expect significant(0.012345, 3) == "0.0123"
 expect significant(98765.0, 3) == "98800"
 expect significant(0.09999999, 3) == "0.1"
 expect significant(1.5e-9, 2) == "1.5e-09"
+expect significant(2e7, 1) == "2e+07"
 expect significant(0.0, 3) == "0"
 expect measured(7.0, 4) == "7.000"
 expect measured(0.09999999, 3) == "0.100"

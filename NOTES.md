@@ -19,3 +19,22 @@
 4. A noise figure is quoted only where the curve holds its slope over a sustained stretch.
 5. The numbers are the standard ones: a sensor whose noise I know gets that noise back.
 6. My recordings are never overwritten, and a damaged one is refused and not guessed at.
+
+## Other rules
+- The time column is the first whose name has "time" or the word "seconds" in it, is `t` or starts
+  with `t_`. The word `ms`, `us` or `ns` in its name gives its unit. Time stamps are plain numbers.
+- A file with a time column refuses `--rate`, which would hide its gaps.
+- `NA` is a missing reading too, and so is a blank line in a file without time stamps.
+- A file is refused, with its line, if a cell isn't a number, a row has the wrong number of cells or
+  the time doesn't advance. Then nothing is saved, and the exit code is 1. A bad option exits with 2.
+- Numbers over 1e100, and time steps under 1e-100 s, are refused so that nothing overflows.
+- Missing readings at the start or the end of a recording don't count as gaps.
+- Averaging lengths are round numbers of readings, about ten to a decade.
+- Each kind of noise is read from the earliest stretch that holds its slope. A flat or rising stretch
+  that starts before the white noise is taken for the sensor's filter, and isn't quoted.
+- The bands assume the least favorable of the three kinds of noise, so they're a little wide.
+- The best averaging time is that of the point whose band has the lowest top. It says "or more"
+  unless a later point's whole band is above that.
+- A deviation of zero is listed but not drawn. `plot` fails if there's no point to draw.
+- A label that has no room on the plot is left off. The table below still has its value.
+- A sensor is named by its file, by its column, or by both where it takes both to tell them apart.

@@ -10,6 +10,9 @@
   many data sheets would quote its lowest point.
 - **What is a gap?** Taken as a missing reading, or a time step that is more than 40% off the usual
   one. Nothing is filled in.
+- **Which files may `--out` replace?** A recording can be in any format, so only an empty file or an
+  earlier result of `plot`, `report` or `points` is replaced. Any other file has to be removed
+  first, even a recording that `simulate` made.
 - **"Several units"** is read as several sensors, and not as several units of measure.
 
 ## Rules that must always hold

@@ -1,10 +1,11 @@
-// The command line, and all of the program's reading and writing.
+// The command line, and the reading of the files that it names.
 import cli
 import io
 import system
 import ./allan
 import ./analysis { RateUnit, Sensor }
 import ./chart
+import ./output
 import ./recording { Recording }
 import ./report
 import ./synthetic
@@ -93,14 +94,14 @@ fn read_sensors(files: [cli.File], options: Options) -> List<Sensor> {
   sensors
 }
 
-fn write(text: Str, options: Options) { io.save_or_print(options.out?.path(), add => add(text)) }
+fn write(text: Str, options: Options) { output.save(options.out?.path(), add => add(text)) }
 
 fn write_simulation(settings: Simulation) {
   rows = (settings.hours * 3600.0 * settings.rate).round().to_int()
     else fail Refusal { message: "that's too many readings to count" }
   noise = synthetic.Noise { white: settings.white, bias: settings.bias, walk: settings.walk }
   var gyro = synthetic.Gyro.new(noise, 1.0 / settings.rate, rows, settings.seed)
-  io.save_or_print(settings.out?.path(), add => {
+  output.save(settings.out?.path(), add => {
     add("time,rate\n")
     for row in 0..rows {
       add("{F64(row) / settings.rate},{F32(gyro.read() / 3600.0)}\n")
@@ -124,6 +125,10 @@ fn main() -> u8 {
       Refusal(refusal) => io.report(1, "allan: {system.unquoted_line(refusal.message)}")
       chart.NothingToPlot(_) =>
         io.report(1, "allan: no point has enough pairs and a deviation above zero")
+      output.Occupied(file) => io.report(
+        1,
+        "allan: {system.unquoted_line(file.name)} may be a recording, so it won't be overwritten",
+      )
       io.Error(reason) => io.report(1, "allan: {reason}")
     }
   }

@@ -1,5 +1,5 @@
 // These tests run the real main on a simulated machine.
-import server/scenarios { CommandResult, read_file, run_command }
+import server/scenarios { CommandResult, check_all_or_nothing, read_file, run_command, write_file }
 
 // Its readings alternate, and jump by 100 during a pause.
 const paused = "time,z\n0,1\n1,3\n2,1\n3,3\n60,101\n61,103\n62,101\n63,103\n64,101\n"
@@ -74,6 +74,71 @@ test "a recording is never overwritten" with scenarios {
     expect run_command("points a.csv b.csv -o ./b.csv")
       == refused("./b.csv is a recording, so it won't be overwritten")
     expect read_file("b.csv") == two_axes
+  })
+}
+
+// One of each command that saves, short of its `--out`.
+const commands = [
+  "plot b.csv --min-pairs 1",
+  "report b.csv --min-pairs 1",
+  "report b.csv",
+  "points b.csv",
+  "simulate --hours 0.001",
+]
+
+test "a recording that isn't read isn't overwritten either" with scenarios {
+  contents = each(
+    paused,
+    damaged,
+    "1.5\n2.5\n",
+    "time;z\n0;1,5\n",
+    "unit 7: 2 readings at 1 Hz, 0 gaps\n\ntime,z\n0,1\n1,3\n",
+    "sensor,tau_s\n1,2\n",
+    "\u{1f}\u{8b}\u{8}\u{0}",
+    "\n".repeat(10_000) + paused,
+  )
+  with_tool(() => {
+    write_file("kept.svg", contents)
+    for command in commands {
+      expect run_command("{command} -o kept.svg")
+        == refused("kept.svg may be a recording, so it won't be overwritten")
+      expect read_file("kept.svg") == contents
+    }
+  })
+}
+
+test "forgetting the output's name costs no recording" with scenarios {
+  with_tool(() => {
+    expect run_command("plot --min-pairs 1 -o a.csv b.csv").exit_code == 1
+    expect read_file("a.csv") == paused
+  })
+}
+
+test "a simulated recording is a recording too" with scenarios {
+  with_tool(() => {
+    expect run_command("simulate --hours 0.001 -o made.csv") == CommandResult {}
+    expect run_command("simulate --hours 0.001 --seed 2 -o made.csv").exit_code == 1
+    expect read_file("made.csv") == run_command("simulate --hours 0.001").stdout
+  })
+}
+
+test "an earlier result or an empty file is replaced" with scenarios {
+  with_tool(() => {
+    earlier = commands[..4].map(command => run_command(command).stdout) + [""]
+    for contents in earlier {
+      for command in commands {
+        write_file("out", contents)
+        expect run_command("{command} -o out") == CommandResult {}
+        expect read_file("out") == run_command(command).stdout
+      }
+    }
+  })
+}
+
+test "a crash or a failing disk leaves the old result or the new one" with scenarios {
+  with_tool(() => {
+    expect run_command("points a.csv -o out") == CommandResult {}
+    check_all_or_nothing("report a.csv --min-pairs 1 -o out")
   })
 }
 

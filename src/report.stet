@@ -6,12 +6,14 @@ import ./analysis { Sensor }
 import ./noise { Figure, Kind }
 import ./numbers { measured, significant }
 
+const points_headings: List<Text> = [
+  "sensor", "tau_s", "readings_per_average", "deviation_deg_h", "low_deg_h", "high_deg_h",
+  "pairs", "disjoint_pairs",
+]
+
 pub fn points_csv(sensors: [Sensor]) -> Text {
   var out = csv.Writer.for_people(',', line_ending: :lf)
-  out.write_row([
-    "sensor", "tau_s", "readings_per_average", "deviation_deg_h", "low_deg_h", "high_deg_h",
-    "pairs", "disjoint_pairs",
-  ])
+  out.write_row(points_headings)
   for sensor in sensors {
     for point in sensor.points {
       out.write_row([
@@ -30,7 +32,23 @@ pub fn points_csv(sensors: [Sensor]) -> Text {
   out.take_text()
 }
 
+// Whether a file that starts like this is one that `points_csv` made.
+pub fn is_points_csv(start: [u8]) -> Bool { start.starts_with(points_headings.join(",") + "\n") }
+
+const table_headings: List<Text> = [
+  "τ (s)", "deviation (°/h)", "95% from", "to", "pairs", "disjoint",
+]
+
+const no_points = "No averaging time has enough pairs.\n"
+
 pub fn text(sensors: [Sensor]) -> Text { sensors.map(sensor => section(sensor)).join("\n") }
+
+// Whether a file that starts like this is one that `text` made.
+pub fn is_report(start: [u8]) -> Bool {
+  (heading, some(rest)) = start.cut_bytes("\n\n") else return false
+  has_table = rest.cut('\n').0.replace(" ", "") == table_headings.join("").replace(" ", "").bytes
+  not heading.has('\n') and (has_table or rest.starts_with(no_points))
+}
 
 // As in "720,000 readings at 50 Hz, 2 gaps".
 pub fn extent(sensor: Sensor) -> Text {
@@ -46,7 +64,7 @@ pub fn extent(sensor: Sensor) -> Text {
 
 fn section(sensor: Sensor) -> Text {
   heading = "{printf.replace_control_chars(sensor.name)}: {extent(sensor)}\n"
-  best = sensor.best_point() else return "{heading}\nNo averaging time has enough pairs.\n"
+  best = sensor.best_point() else return "{heading}\n{no_points}"
   outlook = if sensor.rises_after(best) {
     "Longer averages get worse."
   } else {
@@ -64,7 +82,7 @@ fn section(sensor: Sensor) -> Text {
 }
 
 fn points_table(sensor: Sensor) -> Text {
-  var rows: List<List<Text>> = [["τ (s)", "deviation (°/h)", "95% from", "to", "pairs", "disjoint"]]
+  var rows: List<List<Text>> = [copy table_headings]
   for point in sensor.points {
     rows.push([
       significant(point.tau, 4),

@@ -12,3 +12,26 @@ ln -s gyro.csv link
 if "$PROGRAM" points gyro.csv -o link 2> err; then exit 1; fi
 grep -q "won't be overwritten" err
 cmp gyro.csv before
+
+# So it is when nothing reads it, as when the output's name was forgotten before a pattern.
+cp gyro.csv other.csv
+for name in gyro.csv link; do
+  if "$PROGRAM" plot --min-pairs 1 -o $name other.csv 2> err; then exit 1; fi
+  grep -q "won't be overwritten" err
+  if "$PROGRAM" simulate -o $name 2> err; then exit 1; fi
+  grep -q "won't be overwritten" err
+done
+cmp gyro.csv before
+
+# Pipes and streams are still written, and nothing is read from them.
+"$PROGRAM" points gyro.csv > expected
+mkfifo pipe
+timeout 20 cat pipe > piped &
+timeout 20 "$PROGRAM" points gyro.csv -o pipe
+wait
+cmp piped expected
+"$PROGRAM" points gyro.csv -o /dev/null
+echo earlier > log
+"$PROGRAM" points gyro.csv -o /dev/stdout >> log
+"$PROGRAM" points gyro.csv -o /dev/stderr 2>> log
+echo earlier | cat - expected expected | cmp - log

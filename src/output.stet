@@ -1,0 +1,41 @@
+// Prints or saves what a command made, without ever replacing a recording.
+import io
+import ./chart
+import ./report
+
+// The output's name is taken by something that may be a recording.
+pub data Occupied { name: Text }
+
+// Enough for a report's first line, which has a path in it.
+const sample_size = 8192
+
+// Prints what `fill` adds if `out` is none.
+pub fn save(out: Path?, fill: fn(fn([u8]) fails io.Error) fails io.Error) {
+  check_replaceable(out)
+  io.save_or_print(out, add => {
+    fill(add)
+
+    // A long simulation takes a while, and a recording may have been given the name meanwhile.
+    check_replaceable(out)
+  })
+}
+
+fn check_replaceable(out: Path?) {
+  path = out else return
+  if is_stream(path) or io.stat(path)?.kind is not some(:file) { return }
+
+  var sample = List.filled(sample_size, u8(0))
+  size = io.open(path).read_at(0, edit sample)
+  if not is_replaceable(sample[..size]) { fail Occupied { name: path.display() } }
+}
+
+// These are added to, and never replaced, even when the shell has sent them to a file.
+fn is_stream(path: Path) -> Bool {
+  path.display() is "/dev/stdout" | "/dev/fd/1" | "/dev/stderr"
+}
+
+// A recording may be damaged, packed or in a format that this program can't read, so there's no
+// telling one by its looks. Only a result can be told, and that can be made again.
+fn is_replaceable(start: [u8]) -> Bool {
+  start.is_empty() or chart.is_plot(start) or report.is_report(start) or report.is_points_csv(start)
+}

@@ -10,6 +10,9 @@ import ./recording { Recording }
 import ./report
 import ./synthetic
 
+// Whatever command is added, it can only change a file by the one call that spares recordings.
+claim never uses files except [files.read, output.save]
+
 // Shows how long averaging helps a motionless gyroscope, and what kinds of noise it has.
 type Command =
   | plot(files: Files, Options)    // draw the sensors' curves and noise figures as SVG

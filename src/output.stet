@@ -11,6 +11,11 @@ const sample_size = 8192
 
 // Prints what `fill` adds if `out` is none.
 pub fn save(out: Path?, fill: fn(fn([u8]) fails io.Error) fails io.Error) {
+  claim never uses files except [files.read, io.save_or_print, fill]
+  claim before io.save_or_print(saved, _) {
+    identical(saved, out) and any check_replaceable(checked) returned _ { identical(checked, out) }
+  }
+
   check_replaceable(out)
   io.save_or_print(out, add => {
     fill(add)
@@ -21,6 +26,12 @@ pub fn save(out: Path?, fill: fn(fn([u8]) fails io.Error) fails io.Error) {
 }
 
 fn check_replaceable(out: Path?) {
+  claim if succeeds and out is some(named) and not is_stream(named) {
+    any io.stat(path) returned found {
+      identical(path, named) and if found?.kind is some(:file) { is_replaceable returned true }
+    }
+  }
+
   path = out else return
   if is_stream(path) or io.stat(path)?.kind is not some(:file) { return }
 

@@ -26,6 +26,7 @@
 ## Other rules
 - The time column is the first whose name has "time" or the word "seconds" in it, is `t` or starts
   with `t_`. The word `ms`, `us` or `ns` in its name gives its unit. Time stamps are plain numbers.
+- The usual time step is the mean of the steps that are within a factor of 1.6 of their median.
 - A file with a time column refuses `--rate`, which would hide its gaps.
 - `NA` is a missing reading too, and so is a blank line in a file without time stamps.
 - A file is refused, with its line, if a cell isn't a number, a row has the wrong number of cells or

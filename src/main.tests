@@ -39,6 +39,15 @@ test "points are measured on each side of a gap, and not across it" with scenari
   })
 }
 
+test "one step that's 41% off is a gap, and one that's 39% off isn't" with scenarios {
+  (off, pairs) = each((39, "199"), (-39, "199"), (41, "198"), (-41, "198"))
+  with_tool(() => {
+    times = List.filled_by(200, row => 100 * row + if row >= 50 { off } else { 0 })
+    write_file("late.csv", "time_ms,z\n" + times.map(time => "{time},1\n").join(""))
+    expect cells("late.csv", "pairs")[0] == pairs
+  })
+}
+
 test "a point needs five disjoint pairs, unless the user says otherwise" with scenarios {
   with_tool(() => {
     expect cells("a.csv", "tau_s").is_empty()

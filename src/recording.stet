@@ -73,17 +73,24 @@ pub fn Reader.finish(take self) -> Recording {
       follows_gap = List.filled(@columns[0].readings.size, false)
       Recording { interval: 1.0 / rate, follows_gap, columns: take @columns }
     }
-    :stamps(_, unit) => {
-      if @times.size < 2 {
-        fail Invalid { reason: "one row isn't enough to find the sample rate" }
-      }
-
-      step = timing.usual_interval(@times)
-      interval = step * unit.seconds
-      if interval < smallest_interval { fail Invalid { reason: "the time steps are too small" } }
-      Recording { interval, follows_gap: timing.find_gaps(@times, step), columns: take @columns }
-    }
+    :stamps(_, unit) => stamped(@times, unit, take @columns)
   }
+}
+
+fn stamped(times: [F64], unit: TimeUnit, take columns: List<Column>) -> Recording {
+  claim if succeeds {
+    times.size >= 2
+      and timing.marks_the_gaps(result.follows_gap, times, timing.usual_interval(times))
+  }
+
+  if times.size < 2 {
+    fail Invalid { reason: "one row isn't enough to find the sample rate" }
+  }
+
+  step = timing.usual_interval(times)
+  interval = step * unit.seconds
+  if interval < smallest_interval { fail Invalid { reason: "the time steps are too small" } }
+  Recording { interval, follows_gap: timing.find_gaps(times, step), columns }
 }
 
 fn Reader.accept(edit self, outcome: csv.LineResult) {

@@ -22,10 +22,18 @@ pub fn usual_interval(times: [F64]) -> F64 {
   math.sum(steps) / F64(steps.size)
 }
 
+// Whether the rows that are marked are just those that come more than 40% of `interval` early or
+// late.
+pub spec fn marks_the_gaps(follows_gap: [Bool], times: [F64], interval: F64) -> Bool {
+  follows_gap.size == times.size and every row in 0..times.size {
+    follows_gap[row]
+      == (row > 0 and not (times[row] - times[row - 1] - interval).abs() <= 0.4 * interval)
+  }
+}
+
 // Says of each row whether a gap comes just before it.
 pub fn find_gaps(times: [F64], interval: F64) -> List<Bool> {
-  claim result.size == times.size
-  claim every row in 1..times.size { result[row] == is_gap(times[row] - times[row - 1], interval) }
+  claim marks_the_gaps(result, times, interval)
 
   List.filled_by(times.size, row => row > 0 and is_gap(times[row] - times[row - 1], interval))
 }

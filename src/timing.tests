@@ -23,6 +23,24 @@ test "where most steps lost a row, no run mixes the two spacings" {
   expect gap_rows([0.0, 2.0, 4.0, 5.0, 7.0, 9.0]) == [3]
 }
 
+// Steps of 1,000, but for one that's `off` longer and one that's `off` shorter.
+fn times_with_steps_off_by(off: F64) -> List<F64> {
+  List.filled_by(9, row => 1000.0 * F64(row) + if 3 <= row < 6 { off } else { 0.0 })
+}
+
+test "a step is a gap if it's more than 40% off, either way" {
+  expect find_gaps(times_with_steps_off_by(400.0), 1000.0) == [false; 9]
+  expect find_gaps(times_with_steps_off_by(400.001), 1000.0)
+    == [false, false, false, true, false, false, true, false, false]
+}
+
+test "the usual step is the mean of those within a factor of 1.6 of the median" {
+  expect usual_interval([0.0, 1000.0, 2000.0, 3000.0, 4599.0]) == 1149.75
+  expect usual_interval([0.0, 1000.0, 2000.0, 3000.0, 4601.0]) == 1000.0
+  expect usual_interval([0.0, 1000.0, 2000.0, 3000.0, 3626.0]) == 906.5
+  expect usual_interval([0.0, 1000.0, 2000.0, 3000.0, 3624.0]) == 1000.0
+}
+
 // How late a time stamp is, in hundredths of the interval.
 type Delay = Int where 0 <= it <= 15
 data Dropout { rows_lost: u8, delays: [Delay; 4] }

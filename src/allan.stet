@@ -2,7 +2,10 @@
 //
 // A pair is two neighboring averages of `length` readings each. The Allan variance is half the mean
 // of their squared difference, over every place where a pair fits inside one run.
+part proofs/allan
+
 import parallel
+import ./pair_rules { disjoint_pairs_in, pair_fits, pairs_in }
 import ./runs { Run }
 
 // How many readings one average covers.
@@ -16,14 +19,6 @@ pub data Point {
   disjoint_pairs: Int,  // How many of those fit side by side, without sharing a reading.
 }
 
-spec fn pairs_that_fit(all_runs: [Run], length: Int) -> Int {
-  all_runs.sum(run => max(0, run.end - run.start - 2 * length + 1))
-}
-
-spec fn disjoint_pairs_that_fit(all_runs: [Run], length: Length) -> Int {
-  all_runs.sum(run => (run.end - run.start) / (2 * length))
-}
-
 // Returns a point for each of `lengths` that has enough pairs.
 pub fn curve(
   readings: [F64],
@@ -33,34 +28,42 @@ pub fn curve(
 ) -> List<Point> {
   require readings.size == follows_gap.size
 
-  spec found = runs.find(readings, follows_gap)
-  claim every point in result {
-    point.pairs == pairs_that_fit(found, point.length)
-      and point.disjoint_pairs == disjoint_pairs_that_fit(found, point.length)
-  }
-
+  claim every point in result { is_true_of(point, readings, follows_gap) }
   claim every point in result { point.pairs >= point.disjoint_pairs >= min_pairs }
-  claim every length in lengths {
-    if disjoint_pairs_that_fit(found, length) >= min_pairs {
-      any point in result { point.length == length }
-    }
-  }
+  claim result.map(point => point.length) == lengths.filter(
+    length => disjoint_pairs_in(readings, follows_gap, length, readings.size) >= min_pairs
+  )
 
   all_runs = runs.find(readings, follows_gap)
   parallel
-    .map(lengths, length => measure(readings, all_runs, length, min_pairs))
+    .map(lengths, length => measure(readings, follows_gap, all_runs, length, min_pairs))
     .filter_map(point => point)
 }
 
-fn measure(readings: [F64], all_runs: [Run], length: Length, min_pairs: MinPairs) -> Point? {
-  claim (result is none) == (disjoint_pairs_that_fit(all_runs, length) < min_pairs)
+pub spec fn is_true_of(point: Point, readings: [F64], follows_gap: [Bool]) -> Bool {
+  point.pairs == pairs_in(readings, follows_gap, point.length, readings.size)
+    and point.disjoint_pairs
+      == disjoint_pairs_in(readings, follows_gap, point.length, readings.size)
+}
+
+fn measure(
+  readings: [F64],
+  follows_gap: [Bool],
+  all_runs: [Run],
+  length: Length,
+  min_pairs: MinPairs,
+) -> Point? {
+  proved require runs.are_runs_of(all_runs, readings, follows_gap)
+
+  claim (result is none)
+    == (disjoint_pairs_in(readings, follows_gap, length, readings.size) < min_pairs)
   claim if result is some(point) {
-    point.length == length
-      and point.pairs == pairs_that_fit(all_runs, length)
-      and point.disjoint_pairs == disjoint_pairs_that_fit(all_runs, length)
+    point.length == length and is_true_of(point, readings, follows_gap)
   }
 
   claim if result is some(point) { point.pairs >= point.disjoint_pairs >= min_pairs }
+
+  proof runs_have_every_pair(readings, follows_gap, length, all_runs)
 
   disjoint_pairs = all_runs.sum(run => run.size() / (2 * length))
   if disjoint_pairs < min_pairs { return none }

@@ -3,6 +3,7 @@ import cli
 import math { pi }
 import ./allan
 import ./confidence
+import ./pair_rules { disjoint_pairs_in, pairs_in }
 import ./recording { Column, Recording }
 import ./runs { Run }
 
@@ -37,6 +38,23 @@ pub fn analyze(
   unit: RateUnit,
   min_pairs: allan.MinPairs,
 ) -> Sensor {
+  spec readings = column.readings
+  spec follows_gap = source.follows_gap
+
+  // Each point counts every pair that spans no gap, and no other.
+  claim every point in result.points {
+    point.pairs == pairs_in(readings, follows_gap, point.length, readings.size)
+      and point.disjoint_pairs
+        == disjoint_pairs_in(readings, follows_gap, point.length, readings.size)
+  }
+
+  // A length with too few pairs is left off, and no other is.
+  claim every point in result.points { point.pairs >= point.disjoint_pairs >= min_pairs }
+  claim result.points.map(point => point.length) == allan.lengths_for(readings.size)
+    .filter(length => disjoint_pairs_in(readings, follows_gap, length, readings.size) >= min_pairs)
+
+  claim result.readings == readings.count(reading => not reading.is_nan())
+
   all_runs = runs.find(column.readings, source.follows_gap)
   lengths = allan.lengths_for(column.readings.size)
   points = allan.curve(column.readings, source.follows_gap, lengths, min_pairs)

@@ -12,11 +12,36 @@ pub spec fn is_unbroken(run: Run, readings: [F64], follows_gap: [Bool]) -> Bool 
   }
 }
 
+// The row after the last of the first `count` runs.
+pub spec fn end_of(all_runs: [Run], count: Int) -> Int {
+  if 0 < count <= all_runs.size { all_runs[count - 1].end } else { 0 }
+}
+
+pub spec fn has_no_reading(readings: [F64], start: Int, end: Int) -> Bool {
+  0 <= start <= end <= readings.size and every row in start..end { readings[row].is_nan() }
+}
+
+// Whether the run is unbroken, and starts just after a gap or at the start of the recording.
+pub spec fn starts_afresh(run: Run, readings: [F64], follows_gap: [Bool]) -> Bool {
+  is_unbroken(run, readings, follows_gap)
+    and (run.start == 0 or readings[run.start - 1].is_nan() or follows_gap[run.start])
+}
+
+// Whether these are the recording's runs, in order, with no reading left between or after them.
+pub spec fn are_runs_of(all_runs: [Run], readings: [F64], follows_gap: [Bool]) -> Bool {
+  has_no_reading(readings, end_of(all_runs, all_runs.size), readings.size)
+    and every i, run in all_runs {
+      starts_afresh(run, readings, follows_gap)
+        and has_no_reading(readings, end_of(all_runs, i), run.start)
+    }
+}
+
 // A missing reading is a NaN. `follows_gap` says of each row whether time was lost just before it.
 pub fn find(readings: [F64], follows_gap: [Bool]) -> List<Run> {
   require readings.size == follows_gap.size
 
   claim every run in result { is_unbroken(run, readings, follows_gap) }
+  claim are_runs_of(result, readings, follows_gap)
 
   // No reading is used twice, and none is dropped.
   claim every i in 1..result.size { result[i - 1].end <= result[i].start }
@@ -30,6 +55,13 @@ pub fn find(readings: [F64], follows_gap: [Bool]) -> List<Run> {
   var found = List<Run>(), start = 0
   for row, reading in readings {
     invariant start <= row
+    invariant has_no_reading(readings, end_of(found, found.size), start)
+    invariant start == 0 or readings[start - 1].is_nan() or follows_gap[start]
+    invariant every i, run in found {
+      starts_afresh(run, readings, follows_gap)
+        and has_no_reading(readings, end_of(found, i), run.start)
+    }
+
     invariant found.sum(run => run.end - run.start) + row - start
       == readings[..row].count(each => not each.is_nan())
 

@@ -1,0 +1,97 @@
+// Why going through the runs finds the same pairs as going through the rows.
+part of allan
+
+spec fn pairs_that_fit(all_runs: [Run], length: Int) -> Int {
+  all_runs.sum(run => max(0, run.end - run.start - 2 * length + 1))
+}
+
+spec fn disjoint_pairs_that_fit(all_runs: [Run], length: Length) -> Int {
+  all_runs.sum(run => (run.end - run.start) / (2 * length))
+}
+
+// No pair ends on a missing reading.
+proof fn past_missing(readings: [F64], follows_gap: [Bool], length: Length, from: Int, to: Int) {
+  require runs.has_no_reading(readings, from, to)
+
+  claim pairs_in(readings, follows_gap, length, to) == pairs_in(readings, follows_gap, length, from)
+  claim disjoint_pairs_in(readings, follows_gap, length, to)
+    == disjoint_pairs_in(readings, follows_gap, length, from)
+
+  decreases to - from
+
+  if from < to {
+    prove readings[to - 1].is_nan()
+    prove not pair_fits(readings, follows_gap, length, to - 2 * length)
+    past_missing(readings, follows_gap, length, from, to - 1)
+  }
+}
+
+// A pair that ends in a run fits exactly when it starts in that run too.
+proof fn fits_in_run(readings: [F64], follows_gap: [Bool], length: Length, run: Run, end: Int) {
+  require runs.starts_afresh(run, readings, follows_gap), run.start < end <= run.end
+
+  claim pair_fits(readings, follows_gap, length, end - 2 * length)
+    == (end - 2 * length >= run.start)
+}
+
+proof fn along_run(readings: [F64], follows_gap: [Bool], length: Length, run: Run, end: Int) {
+  require runs.starts_afresh(run, readings, follows_gap), run.start <= end <= run.end
+
+  claim pairs_in(readings, follows_gap, length, end)
+    == pairs_in(readings, follows_gap, length, run.start) + max(0, end - run.start - 2 * length + 1)
+  claim disjoint_pairs_in(readings, follows_gap, length, end)
+    == disjoint_pairs_in(readings, follows_gap, length, run.start)
+      + (end - run.start) / (2 * length)
+
+  decreases end - run.start
+
+  if run.start < end {
+    fits_in_run(readings, follows_gap, length, run, end)
+    along_run(readings, follows_gap, length, run, end - 1)
+    if end - 2 * length >= run.start {
+      along_run(readings, follows_gap, length, run, end - 2 * length)
+      prove (end - run.start) / (2 * length) == (end - 2 * length - run.start) / (2 * length) + 1
+      prove (end - run.start) / (2 * length) >= (end - 1 - run.start) / (2 * length)
+    }
+  }
+}
+
+proof fn through_runs(
+  readings: [F64],
+  follows_gap: [Bool],
+  length: Length,
+  all_runs: [Run],
+  done: Int,
+) {
+  require runs.are_runs_of(all_runs, readings, follows_gap), 0 <= done <= all_runs.size
+
+  claim pairs_in(readings, follows_gap, length, runs.end_of(all_runs, done))
+    == pairs_that_fit(all_runs[..done], length)
+  claim disjoint_pairs_in(readings, follows_gap, length, runs.end_of(all_runs, done))
+    == disjoint_pairs_that_fit(all_runs[..done], length)
+
+  decreases done
+
+  if done > 0 {
+    run = all_runs[done - 1]
+    through_runs(readings, follows_gap, length, all_runs, done - 1)
+    past_missing(readings, follows_gap, length, runs.end_of(all_runs, done - 1), run.start)
+    along_run(readings, follows_gap, length, run, run.end)
+  }
+}
+
+proof fn runs_have_every_pair(
+  readings: [F64],
+  follows_gap: [Bool],
+  length: Length,
+  all_runs: [Run],
+) {
+  require runs.are_runs_of(all_runs, readings, follows_gap)
+
+  claim pairs_in(readings, follows_gap, length, readings.size) == pairs_that_fit(all_runs, length)
+  claim disjoint_pairs_in(readings, follows_gap, length, readings.size)
+    == disjoint_pairs_that_fit(all_runs, length)
+
+  through_runs(readings, follows_gap, length, all_runs, all_runs.size)
+  past_missing(readings, follows_gap, length, runs.end_of(all_runs, all_runs.size), readings.size)
+}

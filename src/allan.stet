@@ -5,7 +5,9 @@
 part proofs/allan
 
 import parallel
-import ./pair_rules { disjoint_pairs_in, pair_fits, pairs_in }
+import ./pair_rules {
+  difference_at, difference_of, disjoint_pairs_in, pair_fits, pairs_in, squares_in,
+}
 import ./runs { Run }
 
 // How many readings one average covers.
@@ -41,7 +43,8 @@ pub fn curve(
 }
 
 pub spec fn is_true_of(point: Point, readings: [F64], follows_gap: [Bool]) -> Bool {
-  point.pairs == pairs_in(readings, follows_gap, point.length, readings.size)
+  identical(point.deviation, pair_rules.deviation_of(readings, follows_gap, point.length))
+    and point.pairs == pairs_in(readings, follows_gap, point.length, readings.size)
     and point.disjoint_pairs
       == disjoint_pairs_in(readings, follows_gap, point.length, readings.size)
 }
@@ -68,15 +71,29 @@ fn measure(
   disjoint_pairs = all_runs.sum(run => run.size() / (2 * length))
   if disjoint_pairs < min_pairs { return none }
 
-  var squares = 0.0, pairs = 0
-  for run in all_runs {
-    sum = sum_pairs(readings[run.start..run.end], length)
-    squares += sum.squares
-    pairs += sum.pairs
+  var sum = PairSum { squares: 0.0, pairs: 0 }
+  for i, run in all_runs {
+    invariant sum.pairs == pairs_in(readings, follows_gap, length, runs.end_of(all_runs, i))
+    invariant identical(
+      sum.squares,
+      squares_in(readings, follows_gap, length, runs.end_of(all_runs, i)),
+    )
+
+    proof past_missing(readings, follows_gap, length, runs.end_of(all_runs, i), run.start)
+    proof along_run(readings, follows_gap, length, run, run.end)
+    proof slides_along_run(readings, follows_gap, length, run, run.end)
+    sum = add_pairs(sum, readings[run.start..run.end], length)
   }
 
-  deviation = (squares / (2.0 * F64(pairs))).sqrt() / F64(length)
-  Point { length, deviation, pairs, disjoint_pairs }
+  proof past_missing(
+    readings,
+    follows_gap,
+    length,
+    runs.end_of(all_runs, all_runs.size),
+    readings.size,
+  )
+  deviation = (sum.squares / (2.0 * F64(sum.pairs))).sqrt() / F64(length)
+  Point { length, deviation, pairs: sum.pairs, disjoint_pairs }
 }
 
 // `squares` adds up the squared difference between the totals of each pair's two halves.
@@ -84,23 +101,32 @@ data PairSum { squares: F64, pairs: Int }
 
 // Slides a pair along one run. Readings are subtracted from each other before anything is added up,
 // so that a large constant bias costs no precision.
-fn sum_pairs(run: [F64], length: Length) -> PairSum {
-  claim result.pairs == max(0, run.size - 2 * length + 1)
+fn add_pairs(sum: PairSum, run: [F64], length: Length) -> PairSum {
+  spec count = max(0, run.size - 2 * length + 1)
+  claim result.pairs == sum.pairs + count
+  claim identical(result.squares, with_squares(sum.squares, run, length, count))
 
-  if run.size / 2 < length { return PairSum { squares: 0.0, pairs: 0 } }
+  if run.size / 2 < length { return sum }
 
   var difference = 0.0
-  for i in 0..length { difference += run[i + length] - run[i] }
+  for i in 0..length {
+    invariant identical(difference, difference_of(run, length, 0, i))
 
-  var squares = difference * difference, pairs = 1
+    difference += run[i + length] - run[i]
+  }
+
+  var squares = sum.squares + difference * difference, pairs = 1
   for i in 0..run.size - 2 * length {
+    invariant identical(difference, slid(run, length, i))
+    invariant identical(squares, with_squares(sum.squares, run, length, i + 1))
+
     middle = run[i + length]
     difference += (run[i + 2 * length] - middle) - (middle - run[i])
     squares += difference * difference
     pairs += 1
   }
 
-  PairSum { squares, pairs }
+  PairSum { squares, pairs: sum.pairs + pairs }
 }
 
 // Ten to a decade, in hundredths. These are round numbers that are nearly even on a log axis.

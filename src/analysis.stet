@@ -3,7 +3,7 @@ import cli
 import math { pi }
 import ./allan
 import ./confidence
-import ./pair_rules { disjoint_pairs_in, pairs_in }
+import ./pair_rules { deviation_of, disjoint_pairs_in, pairs_in }
 import ./recording { Column, Recording }
 import ./runs { Run }
 
@@ -48,6 +48,14 @@ pub fn analyze(
         == disjoint_pairs_in(readings, follows_gap, point.length, readings.size)
   }
 
+  // Its deviation is made of just those pairs.
+  claim every point in result.points {
+    identical(
+      point.deviation,
+      deviation_of(readings, follows_gap, point.length) * unit.degrees_per_hour,
+    ) and identical(point.tau, F64(point.length) * source.interval)
+  }
+
   // A length with too few pairs is left off, and no other is.
   claim every point in result.points { point.pairs >= point.disjoint_pairs >= min_pairs }
   claim result.points.map(point => point.length) == allan.lengths_for(readings.size)
@@ -78,6 +86,8 @@ fn with_units_and_band(
   claim result.length == point.length
     and result.pairs == point.pairs
     and result.disjoint_pairs == point.disjoint_pairs
+  claim identical(result.deviation, point.deviation * unit.degrees_per_hour)
+    and identical(result.tau, F64(point.length) * interval)
 
   deviation = point.deviation * unit.degrees_per_hour
   degrees_of_freedom = confidence.degrees_of_freedom(all_runs, point.length)

@@ -16,6 +16,10 @@ proof fn past_missing(readings: [F64], follows_gap: [Bool], length: Length, from
   claim pairs_in(readings, follows_gap, length, to) == pairs_in(readings, follows_gap, length, from)
   claim disjoint_pairs_in(readings, follows_gap, length, to)
     == disjoint_pairs_in(readings, follows_gap, length, from)
+  claim identical(
+    squares_in(readings, follows_gap, length, to),
+    squares_in(readings, follows_gap, length, from),
+  )
 
   decreases to - from
 
@@ -94,4 +98,87 @@ proof fn runs_have_every_pair(
 
   through_runs(readings, follows_gap, length, all_runs, all_runs.size)
   past_missing(readings, follows_gap, length, runs.end_of(all_runs, all_runs.size), readings.size)
+}
+
+// `difference_at`, for a run that has been cut out of its recording.
+spec fn slid(run: [F64], length: Length, start: Int) -> F64 {
+  if not 0 < start <= run.size - 2 * length { return difference_of(run, length, 0, length) }
+  middle = run[start - 1 + length]
+  slid(run, length, start - 1)
+    + ((run[start - 1 + 2 * length] - middle) - (middle - run[start - 1]))
+}
+
+// Adds the squared differences of the run's first `count` pairs.
+spec fn with_squares(squares: F64, run: [F64], length: Length, count: Int) -> F64 {
+  if count <= 0 { return squares }
+  difference = slid(run, length, count - 1)
+  with_squares(squares, run, length, count - 1) + difference * difference
+}
+
+proof fn first_difference(readings: [F64], length: Length, run: Run, count: Int) {
+  require run.start + 2 * length <= run.end <= readings.size, 0 <= count <= length
+
+  claim identical(
+    difference_of(readings[run.start..run.end], length, 0, count),
+    difference_of(readings, length, run.start, count),
+  )
+
+  decreases count
+
+  if count > 0 { first_difference(readings, length, run, count - 1) }
+}
+
+proof fn same_difference(
+  readings: [F64],
+  follows_gap: [Bool],
+  length: Length,
+  run: Run,
+  offset: Int,
+) {
+  require runs.starts_afresh(run, readings, follows_gap),
+    0 <= offset <= run.end - run.start - 2 * length
+
+  claim identical(
+    slid(readings[run.start..run.end], length, offset),
+    difference_at(readings, follows_gap, length, run.start + offset),
+  )
+
+  decreases offset
+
+  fits_in_run(readings, follows_gap, length, run, run.start + offset - 1 + 2 * length)
+  if offset == 0 {
+    first_difference(readings, length, run, length)
+  } else {
+    same_difference(readings, follows_gap, length, run, offset - 1)
+  }
+}
+
+proof fn slides_along_run(
+  readings: [F64],
+  follows_gap: [Bool],
+  length: Length,
+  run: Run,
+  end: Int,
+) {
+  require runs.starts_afresh(run, readings, follows_gap), run.start <= end <= run.end
+
+  claim identical(
+    squares_in(readings, follows_gap, length, end),
+    with_squares(
+      squares_in(readings, follows_gap, length, run.start),
+      readings[run.start..run.end],
+      length,
+      max(0, end - run.start - 2 * length + 1),
+    ),
+  )
+
+  decreases end - run.start
+
+  if run.start < end {
+    fits_in_run(readings, follows_gap, length, run, end)
+    slides_along_run(readings, follows_gap, length, run, end - 1)
+    if end - 2 * length >= run.start {
+      same_difference(readings, follows_gap, length, run, end - 2 * length - run.start)
+    }
+  }
 }

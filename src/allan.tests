@@ -102,3 +102,14 @@ test "matches a model that tries every pair" (bursts: List<Burst>, min_pairs: Sm
     expect Point { ..point, deviation: expected[i].deviation } == expected[i]
   }
 }
+
+test "the lengths start at 1, and leave no hole up to half the recording" (rows: u32) {
+  lengths = lengths_for(Int(rows) + 2)
+  expect lengths[0] == 1
+  for i in 1..lengths.size {
+    expect lengths[i - 1] < lengths[i] <= lengths[i - 1] * 13 / 10 + 1
+  }
+
+  longest = lengths[lengths.size - 1]
+  expect longest <= (Int(rows) + 2) / 2 <= longest * 13 / 10
+}

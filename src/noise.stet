@@ -23,6 +23,13 @@ fn slope(from: Point, to: Point) -> F64 {
   (to.deviation / from.deviation).ln() / (F64(to.length) / F64(from.length)).ln()
 }
 
+// The claims have their own, so that a slip in `slope` doesn't change them too.
+spec fn slope_between(from: Point, to: Point) -> F64 {
+  rise = (to.deviation / from.deviation).ln()
+  run = (F64(to.length) / F64(from.length)).ln()
+  rise / run
+}
+
 spec fn textbook_slope(kind: Kind) -> F64 {
   match kind {
     :white => -0.5
@@ -36,11 +43,11 @@ spec fn textbook_slope(kind: Kind) -> F64 {
 spec fn is_sustained(points: [Point], first: Int, last: Int, kind: Kind) -> Bool {
   0 <= first < last < points.size
     and points[last].length >= points[first].length * if kind is :bias { 10 } else { 5 }
-    and (slope(points[first], points[last]) - textbook_slope(kind)).abs() <= 0.1
+    and (slope_between(points[first], points[last]) - textbook_slope(kind)).abs() <= 0.1
     and every j in first..last + 1 {
       every i in first..j {
         if points[j].length >= 2 * points[i].length {
-          (slope(points[i], points[j]) - textbook_slope(kind)).abs() <= 0.15
+          (slope_between(points[i], points[j]) - textbook_slope(kind)).abs() <= 0.15
         }
       }
     }
@@ -72,17 +79,29 @@ fn holds_slope(points: [Point], first: Size, last: Size, kind: Kind) -> Bool {
   true
 }
 
-// The earliest stretch from `start` on, since it's the best measured, taken as far as it holds.
+// Whether no sustained stretch has its first point in `start..end`.
+spec fn none_begins(points: [Point], start: Int, end: Int, kind: Kind) -> Bool {
+  every first in start..end {
+    every last in first + 1..points.size { not is_sustained(points, first, last, kind) }
+  }
+}
+
+// Whether it's the earliest stretch from `start` on, since that's the best measured, taken as far
+// as it holds.
+spec fn is_earliest(points: [Point], start: Int, stretch: Stretch, kind: Kind) -> Bool {
+  stretch.first >= start
+    and none_begins(points, start, stretch.first, kind)
+    and every last in stretch.last + 1..points.size {
+      not is_sustained(points, stretch.first, last, kind)
+    }
+}
+
 fn find_stretch(points: [Point], start: Size, kind: Kind) -> Stretch? {
   claim if result is some(found) {
-    found.first >= start and is_sustained(points, found.first, found.last, kind)
+    is_sustained(points, found.first, found.last, kind) and is_earliest(points, start, found, kind)
   }
 
-  claim if result is none {
-    every first in start..points.size {
-      every last in first + 1..points.size { not is_sustained(points, first, last, kind) }
-    }
-  }
+  claim if result is none { none_begins(points, start, points.size, kind) }
 
   for first in start..points.size {
     for last in reverse first + 1..points.size {
@@ -93,29 +112,65 @@ fn find_stretch(points: [Point], start: Size, kind: Kind) -> Stretch? {
   none
 }
 
-// Returns at most one figure of each kind.
+// Whether the figure is what its stretch gives when the rest of the curve is thrown away.
+spec fn is_read_from_its_stretch(figure: Figure, points: [Point]) -> Bool {
+  figure.stretch.last < points.size
+    and identical(
+      figure,
+      read_figure(
+        points[figure.stretch.first..figure.stretch.last + 1],
+        figure.stretch,
+        figure.kind,
+      ),
+    )
+}
+
+// The first point that a kind of noise may be read from.
+spec fn start_for(kind: Kind, found: [Figure]) -> Int {
+  if kind is not :white and found.size > 0 and found[0].kind is :white {
+    found[0].stretch.first
+  } else {
+    0
+  }
+}
+
 pub fn figures(points: [Point]) -> List<Figure> {
   claim every figure in result {
     is_sustained(points, figure.stretch.first, figure.stretch.last, figure.kind)
   }
 
+  claim every figure in result { is_read_from_its_stretch(figure, points) }
+  claim every figure in result {
+    is_earliest(points, start_for(figure.kind, result), figure.stretch, figure.kind)
+  }
+
+  // Each kind has at most one figure, and it only goes without if it has no stretch.
+  claim every i in 1..result.size { Int(result[i - 1].kind) < Int(result[i].kind) }
+  claim every kind: Kind {
+    (any figure in result { figure.kind == kind })
+      or none_begins(points, start_for(kind, result), points.size, kind)
+  }
+
   var found = List<Figure>(), start = 0
   for kind in Kind.all {
     stretch = find_stretch(points, start, kind) else continue
-    inside = points[stretch.first..stretch.last + 1]
-    found.push(Figure {
-      kind,
-      stretch,
-      value: fit(inside, kind, point => point.deviation),
-      low: fit(inside, kind, point => point.low),
-      high: fit(inside, kind, point => point.high),
-    })
+    found.push(read_figure(points[stretch.first..stretch.last + 1], stretch, kind))
 
     // A rise or a shelf before the white noise comes from the sensor's filter, and isn't drift.
     if kind is :white { start = stretch.first }
   }
 
   found
+}
+
+fn read_figure(inside: [Point], stretch: Stretch, kind: Kind) -> Figure {
+  Figure {
+    kind,
+    stretch,
+    value: fit(inside, kind, point => point.deviation),
+    low: fit(inside, kind, point => point.low),
+    high: fit(inside, kind, point => point.high),
+  }
 }
 
 // Fits a line of exactly the kind's slope.

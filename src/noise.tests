@@ -106,3 +106,32 @@ test "one kind of noise is always found, and never taken for another" {
 test "scatter turns a valley into bias instability in at most 1% of recordings" {
   expect times_quoted(:bias, Noise { white: 1.0, walk: each(120.0, 400.0, 1200.0) }) <= 3
 }
+
+// How far a point is off its line, in thousandths.
+type Wobble = Int where -40 <= it <= 40
+
+test "a figure is within what the points of its stretch give, whatever the others are" (
+  wobbles: [Wobble; 11],
+  kind: Kind,
+  outside: u8,
+) {
+  var points = ideal(tau => if 1.0 <= tau <= 10.0 {
+    tau.pow(kind.slope)
+  } else {
+    F64(outside) * 1000.0 * tau.powi(-2)
+  })
+
+  for i, wobble in wobbles { points[7 + i].deviation *= 1.0 + F64(wobble) / 1000.0 }
+
+  [figure] = figures(points) else panic("only one stretch is straight")
+  expect figure.kind == kind and figure.stretch == Stretch { first: 7, last: 17 }
+  lowest = 1.0 + F64(wobbles.min() else panic("there are 11")) / 1000.0
+  highest = 1.0 + F64(wobbles.max() else panic("there are 11")) / 1000.0
+  expect lowest - 1e-9 <= figure.guide_at(1.0) <= highest + 1e-9
+}
+
+test "a well-measured point counts for more than a poorly measured one" {
+  var points = ideal(_ => 1.0)[7..18].map(point => Point { ..point, degrees_of_freedom: 1.0 })
+  points[5] = Point { ..points[5], deviation: 1.05, degrees_of_freedom: 1e6 }
+  expect figures(points)[0].guide_at(1.0).is_near(1.05, 1e-4)
+}

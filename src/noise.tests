@@ -1,24 +1,5 @@
-import ./allan
-import ./helpers { simulated }
+import ./helpers { ideal, simulated }
 import ./synthetic { Noise }
-
-// A curve without scatter, from 0.1 to 10,000 seconds.
-fn ideal(deviation_at: fn(F64) -> F64) -> List<Point> {
-  allan.lengths_for(200_000).map(length => {
-    tau = F64(length) / 10.0
-    deviation = deviation_at(tau)
-    Point {
-      tau,
-      length,
-      deviation,
-      low: deviation,
-      high: deviation,
-      degrees_of_freedom: 1e6 / tau,
-      pairs: 9,
-      disjoint_pairs: 9,
-    }
-  })
-}
 
 fn kinds(points: [Point]) -> List<Kind> { figures(points).map(figure => figure.kind) }
 

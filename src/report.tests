@@ -1,4 +1,4 @@
-import ./helpers { simulated }
+import ./helpers { simulated, stepped }
 import ./synthetic { Noise }
 
 test "white noise alone never stops gaining from averaging" {
@@ -24,4 +24,45 @@ test "a stuck sensor gets no advice on averaging" {
 test "a recording that's too short says so" {
   expect text([simulated(Noise {}, 1, 1)])
     == "seed 1: 1 reading at 10 Hz, 0 gaps\n\nNo averaging time has enough pairs.\n"
+}
+
+test "each figure is printed with its scatter and its own stretch" {
+  expect text([stepped()]).lines().last_items(6)[..3] == [
+    "white noise       0.500 °/√h  (scatter 0.400 to 0.625)  from τ = 0.4 to 5 s",
+    "bias instability  5.00 °/h    (scatter 4.00 to 6.25)    from τ = 6.4 to 100 s",
+    "random walk       300 °/h/√h  (scatter 240 to 375)      from τ = 125 to 2000 s",
+  ]
+}
+
+test "the advice names the lowest point of the curve" {
+  expect text([stepped()]).ends_with(
+    "Averaging helps up to about 6.4 s, where the deviation is 3.32 °/h.\nLonger averages get worse.\n"
+  )
+}
+
+// The best point's band is from 2.656 to 4.15.
+test "a dip or a rise within the scatter doesn't change the advice" {
+  var sensor = stepped()
+  sensor.points.retain(point => point.tau <= 100.0)
+  last = sensor.points.size - 1
+  (deviation, low, high, outlook) = each(
+    (2.0, 1.0, 4.2, "The curve doesn't turn up within this recording."),
+    (5.0, 4.1, 6.0, "The curve doesn't turn up within this recording."),
+    (5.0, 4.2, 6.0, "Longer averages get worse."),
+  )
+  sensor.points[last] = analysis.Point { ..sensor.points[last], deviation, low, high }
+  expect text([sensor]).ends_with(" about 6.4 s, where the deviation is 3.32 °/h.\n{outlook}\n")
+}
+
+test "a point's numbers are each under their own heading" {
+  expect points_csv([stepped()]).lines()[..5].last()
+    == "stepped,0.4,4,47.43416,37.94733,59.29271,199993,25000"
+  expect text([stepped()]).lines()[6].words().list()
+    == ["0.4", "47.43", "37.95", "59.29", "199,993", "25,000"]
+}
+
+test "every sensor has a section of its own" {
+  sensors = [stepped(), simulated(Noise { white: 0.5 }, 100, 1, 30)]
+  expect text(sensors) == text(sensors[..1]) + "\n" + text(sensors[1..])
+  expect text(sensors).contains("\nseed 1: 100 readings at 10 Hz, 3 gaps\n")
 }

@@ -1,4 +1,5 @@
-import ./helpers { simulated }
+import ./helpers { simulated, stepped }
+import ./picture { Picture, Pixel }
 import ./synthetic { Noise }
 
 fn white_sensor(seed: Int) -> Sensor { simulated(Noise { white: 0.5 }, 10_000, seed) }
@@ -61,4 +62,88 @@ test "a long name keeps its end" {
 test "scatter is half the band, rounded up" {
   stretch = noise.Stretch { first: 0, last: 9 }
   expect scatter(Figure { kind: :walk, stretch, value: 50.0, low: 45.0, high: 57.5 }) == "±13%"
+}
+
+// A short axis, curves of different lengths, and more sensors than the palette has colors.
+fn each_scene() -> List<Sensor> {
+  match each(0..4) {
+    0 => [simulated(Noise { white: 0.5 }, 10, 1)]
+    1 => [stepped()]
+    2 => [
+      simulated(Noise { white: 0.5, walk: 300.0 }, 20_000, 1),
+      simulated(Noise { bias: 40.0 }, 3000, 2, 700),
+      stepped(),
+    ]
+    else => List.filled_by(10, i => simulated(Noise { white: 0.01 * 9.0.powi(i) }, 300, i))
+  }
+}
+
+fn are_at(drawn: [Pixel], expected: [Pixel]) -> Bool {
+  drawn.size == expected.size and every i in 0..drawn.size { drawn[i].is_at(expected[i]) }
+}
+
+test "both axes are logarithmic, and grow to the right and upward" {
+  picture = Picture(svg(each_scene()))
+  for scale in [picture.x, picture.y] {
+    for mark in scale.marks { expect scale.pixel(mark.value).is_near(mark.pixel, 0.5) }
+    round_numbers = List.filled_by(9 * 20, i => scale.pixel(F64.from_decimal(i % 9 + 1, i / 9 - 5)))
+    for line in scale.lines {
+      expect round_numbers.any(pixel => (pixel - line).abs() <= 0.5)
+    }
+  }
+
+  expect picture.at(2.0, 2.0).x > picture.at(1.0, 1.0).x
+  expect picture.at(2.0, 2.0).y < picture.at(1.0, 1.0).y
+  expect picture.text("Averaging time τ (s)").number("y") > picture.bottom_right.y
+  expect picture.text("Allan deviation (°/h)").get("transform").ends_with("rotate(-90)")
+}
+
+test "a curve goes through its sensor's points" {
+  sensors = each_scene()
+  picture = Picture(svg(sensors))
+  for sensor in sensors {
+    [curve] = picture.drawn_for(sensor.name, "curve") else panic("it has one curve")
+    expect are_at(
+      curve.corners(),
+      sensor.points.map(point => picture.at(point.tau, point.deviation)),
+    )
+  }
+}
+
+test "a dot is where its point is, and tells that point's numbers" {
+  sensors = each_scene()
+  picture = Picture(svg(sensors))
+  var next =
+    picture.elements.find_where(element => element.name == "circle") else panic("there are dots")
+  for sensor in sensors {
+    for point in sensor.points {
+      while picture.elements[next].name != "circle" { next += 1 }
+      (dot, tip) = (picture.elements[next], picture.elements[next + 1].text)
+      next += 1
+
+      center = Pixel { x: dot.number("cx"), y: dot.number("cy") }
+      expect center.is_at(picture.at(point.tau, point.deviation))
+      expect dot.get("fill") == picture.text(sensor.name).get("fill")
+
+      [deviation, "°/h", "at", tau, "s;", "pairs:", pairs, disjoint, "disjoint)"] =
+        tip.trim_prefix("{sensor.name}: ").words().list() else panic("{tip} isn't a point's")
+      expect ((deviation.to_float() else 0.0) / point.deviation).is_near(1.0, 5e-4)
+      expect ((tau.to_float() else 0.0) / point.tau).is_near(1.0, 5e-4)
+      expect pairs.replace(",", "") == "{point.pairs}"
+      expect disjoint.replace(",", "") == "({point.disjoint_pairs}"
+    }
+  }
+}
+
+test "a band goes out along the top of the intervals and back along the bottom, inside the frame" {
+  sensors = each_scene()
+  picture = Picture(svg(sensors))
+  for sensor in sensors {
+    [band] = picture.drawn_for(sensor.name, "band") else panic("it has one band")
+    highs = sensor.points.map(point => picture.at(point.tau, point.high))
+    lows = sensor.points.map(point => picture.at(point.tau, point.low))
+    expect are_at(band.corners(), highs + lows.reversed())
+    expect band.corners().all(corner => picture.is_in_frame(corner))
+    expect band.get("fill") == band.get("stroke") and 0.1 <= band.number("opacity") <= 0.3
+  }
 }

@@ -1,5 +1,5 @@
 import ./helpers { simulated, stepped }
-import ./picture { Picture, Pixel }
+import ./picture { Element, Picture, Pixel }
 import ./synthetic { Noise }
 
 fn white_sensor(seed: Int) -> Sensor { simulated(Noise { white: 0.5 }, 10_000, seed) }
@@ -146,4 +146,142 @@ test "a band goes out along the top of the intervals and back along the bottom, 
     expect band.corners().all(corner => picture.is_in_frame(corner))
     expect band.get("fill") == band.get("stroke") and 0.1 <= band.number("opacity") <= 0.3
   }
+}
+
+// The curve of one kind of noise, in °/h (IEEE Std 952, annex C).
+fn textbook(figure: Figure, tau: F64) -> F64 {
+  hours = tau / 3600.0
+  match figure.kind {
+    :white => figure.value / hours.sqrt()
+    :bias => figure.value * 0.664
+    :walk => figure.value * (hours / 3.0).sqrt()
+  }
+}
+
+// Where the figure's stretch starts and ends, in seconds.
+fn ends_of(sensor: Sensor, figure: Figure) -> (F64, F64) {
+  (sensor.points[figure.stretch.first].tau, sensor.points[figure.stretch.last].tau)
+}
+
+test "a guide is the textbook line for its figure, with a tick at each end of its stretch" {
+  sensors = each_scene()
+  picture = Picture(svg(sensors))
+  for sensor in sensors {
+    figures = noise.figures(sensor.points)
+    guides = picture.drawn_for(sensor.name, "guide")
+    expect guides.size == figures.size
+    for i, figure in figures {
+      (first, last) = ends_of(sensor, figure)
+      line = [first / 2.5, last * 2.5].map(tau => picture.at(tau, textbook(figure, tau)))
+      expect are_at(guides[i].corners(), line)
+
+      ticks = picture.beside(guides[i], 1)
+      expect ticks.get("stroke") == guides[i].get("stroke")
+      expect are_at(
+        ticks.corners(),
+        [first, last].flat_map(tau => {
+          middle = picture.at(tau, textbook(figure, tau))
+          [-8.0, 8.0].map(down => Pixel { x: middle.x, y: middle.y + down })
+        }),
+      )
+    }
+  }
+}
+
+test "a label names its guide's noise and value, and a line joins it to that guide" {
+  sensors = [simulated(Noise { white: 5.0, walk: 3000.0 }, 20_000, 1), stepped()]
+  picture = Picture(svg(sensors))
+  for sensor in sensors {
+    figures = noise.figures(sensor.points)
+    titles = picture.drawn_for(sensor.name, "label")
+    expect titles.size == figures.size >= 2
+    for i, figure in figures {
+      (box, title, value) = (picture.beside(titles[i], -1), titles[i], picture.beside(titles[i], 1))
+      expect title.text == figure.kind.title and value.text == report.quote(figure)
+      expect box.get("stroke") == title.get("fill") and value.get("fill") == title.get("fill")
+      for text in [title, value] {
+        expect box.depth_of(Pixel { x: text.number("x"), y: text.number("y") }) > 0.0
+      }
+
+      (first, last) = ends_of(sensor, figure)
+      halfway = (first * last).sqrt()
+      expect picture.elements.any(
+        line => line.name == "path"
+          and line.get("stroke") == title.get("fill")
+          and line.corners() is [from, to]
+          and from.is_at(picture.at(halfway, textbook(figure, halfway)))
+          and box.depth_of(to).abs() <= 1.5
+      )
+    }
+  }
+}
+
+// The pixels along a line, and none of them far from the next.
+fn pixels_along(line: Element) -> List<Pixel> {
+  corners = line.corners()
+  List.filled_by((corners.size - 1) * 100, i => {
+    (from, to, share) = (corners[i / 100], corners[i / 100 + 1], F64(i % 100) / 99.0)
+    Pixel { x: from.x + (to.x - from.x) * share, y: from.y + (to.y - from.y) * share }
+  })
+}
+
+test "a label is inside the frame, and hides no curve, guide or other label" {
+  sensors =
+    List.filled_by(4, i => simulated(Noise { white: 0.5 + 0.1 * F64(i), walk: 1200.0 }, 30_000, i))
+  picture = Picture(svg(sensors))
+  boxes = picture.elements
+    .filter(element => element.get("class") == "label")
+    .map(title => picture.beside(title, -1))
+  lines = picture.elements
+    .filter(element => element.get("class") is "curve" | "guide")
+    .flat_map(line => pixels_along(line))
+  expect boxes.size == 8
+  for box in boxes {
+    expect lines.all(pixel => box.depth_of(pixel) < 0.0)
+    for (across, down) in [(0.0, 0.0), (0.0, 1.0), (1.0, 0.0), (1.0, 1.0)] {
+      corner = Pixel {
+        x: box.number("x") + across * box.number("width"),
+        y: box.number("y") + down * box.number("height"),
+      }
+
+      expect picture.is_in_frame(corner)
+      expect boxes.all(other => other == box or other.depth_of(corner) < 0.0)
+    }
+  }
+}
+
+test "each row of the table has a line in its sensor's color, and is on the page" {
+  sensors = each_scene()
+  picture = Picture(svg(sensors))
+  swatches = picture.elements.filter(element => element.get("stroke-width") == "4")
+  expect swatches.size == sensors.size
+  var free_from = picture.text("best averaging time").number("y")
+  expect free_from > picture.text("Averaging time τ (s)").number("y")
+  for i, sensor in sensors {
+    name = picture.text(sensor.name)
+    expect swatches[i].get("stroke") == name.get("fill")
+    expect swatches[i].corners().all(end => 0.0 < name.number("y") - end.y < 10.0)
+    expect name.number("y") - 13.0 >= free_from
+    free_from = name.number("y") + 15.0
+  }
+
+  expect free_from < picture.elements[0].number("height")
+}
+
+test "the table has each figure and its stretch under its own heading" {
+  var walking = Sensor { ..stepped(), name: "walking", gaps: 2 }
+  walking.points.retain(point => 200.0 <= point.tau <= 1600.0)
+  picture = Picture(svg([stepped(), walking]))
+  (heading, for_stepped, for_walking) = each(
+    ("white noise", "0.500 °/√h | 0.4 to 5 s, ±23%", "not seen | "),
+    ("bias instability", "5.00 °/h | 6.4 to 100 s, ±23%", "not seen | "),
+    ("random walk", "300 °/h/√h | 125 to 2000 s, ±23%", "300 °/h/√h | 200 to 1600 s, ±23%"),
+    ("best averaging time", "6.4 s | down to 3.32 °/h", "200 s | down to 40.8 °/h"),
+  )
+  x = (picture.elements.last_where(element => element.text == heading)
+    else panic("it's missing")).number("x")
+  expect picture.cell("stepped", x).join(" | ") == for_stepped
+  expect picture.cell("walking", x).join(" | ") == for_walking
+  expect picture.cell("walking", picture.text("walking").number("x"))
+    == ["walking", "200,000 readings at 10 Hz, 2 gaps"]
 }

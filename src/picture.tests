@@ -144,3 +144,22 @@ pub fn Picture.drawn_for(self, sensor: Str, class: Str) -> List<Element> {
       and (element.get("stroke") == color or element.get("fill") == color)
   )
 }
+
+// The element that's written `offset` places after this one.
+pub fn Picture.beside(self, element: Element, offset: Int) -> Element {
+  @elements[(@elements.find(element) else panic("it's from this picture")) + offset]
+}
+
+// How far inside a rect the pixel is. That's 0 on its edge, and negative outside it.
+pub fn Element.depth_of(self, pixel: Pixel) -> F64 {
+  (across, down) = (pixel.x - @number("x"), pixel.y - @number("y"))
+  min(min(across, @number("width") - across), min(down, @number("height") - down))
+}
+
+// The two lines of text that are in a sensor's row of the table, and start at `x`.
+pub fn Picture.cell(self, sensor: Str, x: F64) -> List<Text> {
+  y = @text(sensor).number("y")
+  @elements
+    .filter(element => element.get("x").to_float() == x and y <= element.number("y") <= y + 20.0)
+    .map(element => element.text)
+}

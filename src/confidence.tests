@@ -17,6 +17,14 @@ test "a run with one pair is one degree of freedom, and a shorter one is none" {
   expect degrees_of_freedom(all_runs, 10) == 2.0
 }
 
+// NIST Special Publication 1065, table 5, whose `n` is one more than the number of readings.
+test "a long run has slightly fewer degrees of freedom than NIST gives for a random walk" {
+  (n, m) = (100_001.0, each(10.0, 100.0, 1000.0))
+  nist = (n - 2.0) / m * ((n - 1.0).powi(2) - 3.0 * m * (n - 1.0) + 4.0 * m * m) / (n - 3.0).powi(2)
+  degrees = degrees_of_freedom([Run { start: 0, end: 100_000 }], m.to_int_clamped(1, 1000))
+  expect 0.9 <= degrees / nist <= 0.96
+}
+
 // The share of points, over many recordings, whose band holds the true deviation.
 fn coverage(noise: Noise, rows_between_gaps: Int?, truth: fn(F64) -> F64) -> F64 {
   points = List

@@ -103,6 +103,8 @@ test "a recording that isn't read isn't overwritten either" with scenarios {
     "time;z\n0;1,5\n",
     "unit 7: 2 readings at 1 Hz, 0 gaps\n\ntime,z\n0,1\n1,3\n",
     "sensor,tau_s\n1,2\n",
+    paused + "\nNo averaging time has enough pairs.\n",
+    "<svg xmlns='http://www.w3.org/2000/svg'><title>A chart recorder's trace</title></svg>\n",
     "\u{1f}\u{8b}\u{8}\u{0}",
     "\n".repeat(10_000) + paused,
   )
@@ -205,5 +207,107 @@ test "a plot needs at least one point" with scenarios {
     expect run_command("plot a.csv --min-pairs 1").stdout.starts_with("<svg ")
     expect run_command("plot a.csv")
       == refused("no point has enough pairs and a deviation above zero")
+  })
+}
+
+// Most cells have their reading. Rows come three at a time, so that most time steps are ordinary.
+data Cell { reading: i8, luck: u8 }
+data Burst { follows_lost_row: Bool, rows: [[Cell; 2]; 3] }
+type Bursts = List<Burst> where 1 <= it.size <= 12
+
+const missing_cells = ["", "NA", "nan", "-NaN"]
+
+fn Cell.is_missing(self) -> Bool { @luck % 8 == 5 }
+
+// Four ways to say that the rows are a quarter of a second apart.
+table Timebase | heading: Str | step: F64 | options: Str {
+  seconds      | "time,"      | 0.25      | ""
+  named_unit   | "t_us,"      | 250_000.0 | ""
+  given_unit   | "tick,"      | 250.0     | "--time tick --time-unit ms"
+  given_rate   | ""           | 0.0       | "--rate 4"
+}
+
+// The rows that `points` should print for one sensor, and their deviations. `ticks` has an entry
+// for each quarter of a second, which is none if that reading was lost for whatever reason.
+fn expected_points(name: Str, ticks: [Int?], min_pairs: Int) -> List<(Text, F64)> {
+  var points = List<(Text, F64)>()
+  for length in [1, 2, 3, 4, 5, 6, 8, 10, 12, 16, 20] {
+    var squares = 0, pairs = 0, disjoint = 0, first_unused = 0
+    for end in 2 * length..=ticks.size {
+      pair = ticks[end - 2 * length..end].filter_map(tick => tick)
+      if pair.size < 2 * length { continue }
+      squares += (pair[length..].sum() - pair[..length].sum()).pow(2)
+      pairs += 1
+      if end - 2 * length >= first_unused {
+        disjoint += 1
+        first_unused = end
+      }
+    }
+
+    if disjoint < min_pairs { continue }
+    deviation = (F64(squares) / F64(2 * pairs * length * length)).sqrt()
+    points.push(("{name} {F64(length) / 4.0} {length} {pairs} {disjoint}", deviation))
+  }
+
+  points
+}
+
+test "each column's points match a model, from the file to what's printed" (
+  bursts: Bursts,
+  timebase: Timebase,
+  needs_two: Bool,
+) with scenarios {
+  var file = "{timebase.heading}x,y\n", ticks: [List<Int?>; 2] = [[], []]
+  for burst in bursts {
+    if burst.follows_lost_row {
+      for edit column in ticks { column.push(none) }
+      if timebase is :given_rate { file.add("\n") }
+    }
+
+    for row in burst.rows {
+      if timebase is not :given_rate { file.add("{F64(ticks[0].size) * timebase.step},") }
+      texts = row.map(cell => if cell.is_missing() {
+        Text(missing_cells[cell.luck / 8 % 4])
+      } else {
+        "{cell.reading}"
+      })
+
+      file.add(texts.join(",") + "\n")
+      for i, cell in row {
+        ticks[i].push(if cell.is_missing() { none } else { Int(cell.reading) })
+      }
+    }
+  }
+
+  min_pairs = if needs_two { 2 } else { 1 }
+  expected = expected_points("x", ticks[0], min_pairs) + expected_points("y", ticks[1], min_pairs)
+  with_tool(() => {
+    write_file("made.csv", file)
+    result =
+      run_command("points made.csv --unit deg/h --min-pairs {min_pairs} {timebase.options}".trim())
+    expect result.exit_code == 0
+    lines = result.stdout.lines()[1..]
+    expect lines.size == expected.size
+    for i, (counts, deviation) in expected {
+      printed = lines[i].split(',').list()
+      expect [0, 1, 2, 6, 7].map(cell => printed[cell]).join(" ") == counts
+      expect printed[3].to_float() is some(number)
+        and (number - deviation).abs() <= 1e-6 * deviation
+    }
+  })
+}
+
+test "each of simulate's noises comes back from the report" with scenarios {
+  (options, title, truth) = each(
+    ("--white 0.3 --bias 0 --walk 0", "white noise", 0.3),
+    ("--white 0 --bias 7 --walk 0", "bias instability", 7.0),
+    ("--white 0 --bias 0 --walk 40", "random walk", 40.0),
+  )
+  with_tool(() => {
+    expect run_command("simulate --hours 1 --rate 4 {options} -o made.csv") == CommandResult {}
+    report = run_command("report made.csv").stdout
+    figure = report.cut_text(title).1?.words().first()
+    expect figure?.to_float() is some(value) and (value / truth).is_near(1.0, 0.05)
+    expect report.count("not seen") == 2
   })
 }

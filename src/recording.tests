@@ -32,6 +32,11 @@ test "the time's unit comes from the user, or else from its name" {
   expect parse("t,x\n0,1\n250,1", Layout { time_unit: :ms }).interval == 0.25
 }
 
+test "the time column is found by its name" {
+  name = each("t", "t_rel", "Timestamp", "elapsed seconds")
+  expect shown(parse("temp,{name}\n7,0\n5,1")) == ["temp [7, 5]"]
+}
+
 test "without time stamps, a blank line is a missing sample" {
   recording = parse("x\n1\n\n2\n \n3", Layout { rate: 4.0 })
   expect recording.interval == 0.25
@@ -42,8 +47,12 @@ test "a damaged row is refused with its line" {
   expect refusal("t,x\n0,1\n\n1,oops") == "line 4: the x cell isn't a number"
   expect refusal("t,x\n0,1\n1,inf") == "line 3: the x cell isn't a number"
   expect refusal("t,x\n0,1\n1,1e300") == "line 3: the x cell is too large"
+  expect refusal("t,x\n0,1\n1,-1e300") == "line 3: the x cell is too large"
   expect refusal("t,x\n0,1\n,1") == "line 3: the t cell isn't a number"
   expect refusal("t,x\n1,1\n1,2") == "line 3: the time isn't later than the row before"
+  expect refusal("t,x\n1,1\n2,2\n0,3") == "line 4: the time isn't later than the row before"
+  expect refusal("t,x\n0,1\nNaN,2") == "line 3: the t cell isn't a number"
+  expect refusal("t,x\n0,1\n1,2,5").starts_with("line 3: ")
   expect refusal("t,x\n0,1\n1").starts_with("line 3: ")
   expect refusal("t,x\n0,1\n1,\"2").starts_with("line 3: ")
 }

@@ -21,6 +21,12 @@ test "a stuck sensor gets no advice on averaging" {
   expect text([simulated(Noise {}, 100, 1)]).ends_with("not seen\n\nThe readings never change.\n")
 }
 
+test "one deviation of zero doesn't make a sensor stuck" {
+  var sensor = stepped()
+  sensor.points[1] = analysis.Point { ..sensor.points[1], deviation: 0.0, low: 0.0, high: 0.0 }
+  expect not text([sensor]).contains("never change")
+}
+
 test "a recording that's too short says so" {
   expect text([simulated(Noise {}, 1, 1)])
     == "seed 1: 1 reading at 10 Hz, 0 gaps\n\nNo averaging time has enough pairs.\n"

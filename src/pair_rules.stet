@@ -88,13 +88,6 @@ pub proof fn nothing_leaks_across_a_gap(
 
   decreases start
 
-  prove every count in 0..length + 1 {
-    identical(difference_of(a, length, start, count), difference_of(b, length, start, count))
-  }
-
-  prove pair_fits(b, follows_gap, length, start)
-  prove pair_fits(a, follows_gap, length, start - 1) == pair_fits(b, follows_gap, length, start - 1)
-
   if pair_fits(a, follows_gap, length, start - 1) {
     nothing_leaks_across_a_gap(a, b, follows_gap, length, resumed, start - 1)
   }

@@ -55,12 +55,7 @@ pub fn find(readings: [F64], follows_gap: [Bool]) -> List<Run> {
   var found = List<Run>(), start = 0
   for row, reading in readings {
     invariant start <= row
-    invariant has_no_reading(readings, end_of(found, found.size), start)
     invariant start == 0 or readings[start - 1].is_nan() or follows_gap[start]
-    invariant every i, run in found {
-      starts_afresh(run, readings, follows_gap)
-        and has_no_reading(readings, end_of(found, i), run.start)
-    }
 
     invariant found.sum(run => run.end - run.start) + row - start
       == readings[..row].count(each => not each.is_nan())

@@ -23,14 +23,9 @@ proof fn past_missing(readings: [F64], follows_gap: [Bool], length: Length, from
 
   decreases to - from
 
-  if from < to {
-    prove readings[to - 1].is_nan()
-    prove not pair_fits(readings, follows_gap, length, to - 2 * length)
-    past_missing(readings, follows_gap, length, from, to - 1)
-  }
+  if from < to { past_missing(readings, follows_gap, length, from, to - 1) }
 }
 
-// A pair that ends in a run fits exactly when it starts in that run too.
 proof fn fits_in_run(readings: [F64], follows_gap: [Bool], length: Length, run: Run, end: Int) {
   require runs.starts_afresh(run, readings, follows_gap), run.start < end <= run.end
 
@@ -38,6 +33,7 @@ proof fn fits_in_run(readings: [F64], follows_gap: [Bool], length: Length, run: 
     == (end - 2 * length >= run.start)
 }
 
+// What a run adds to the counts, up to the row `end`.
 proof fn along_run(readings: [F64], follows_gap: [Bool], length: Length, run: Run, end: Int) {
   require runs.starts_afresh(run, readings, follows_gap), run.start <= end <= run.end
 
@@ -50,16 +46,16 @@ proof fn along_run(readings: [F64], follows_gap: [Bool], length: Length, run: Ru
   decreases end - run.start
 
   if run.start < end {
+    // A pair that ends in a run fits exactly when it starts in that run too.
     fits_in_run(readings, follows_gap, length, run, end)
     along_run(readings, follows_gap, length, run, end - 1)
     if end - 2 * length >= run.start {
       along_run(readings, follows_gap, length, run, end - 2 * length)
-      prove (end - run.start) / (2 * length) == (end - 2 * length - run.start) / (2 * length) + 1
-      prove (end - run.start) / (2 * length) >= (end - 1 - run.start) / (2 * length)
     }
   }
 }
 
+// The counts for the first `done` runs.
 proof fn through_runs(
   readings: [F64],
   follows_gap: [Bool],
@@ -128,6 +124,7 @@ proof fn first_difference(readings: [F64], length: Length, run: Run, count: Int)
   if count > 0 { first_difference(readings, length, run, count - 1) }
 }
 
+// Cutting a run out of its recording changes none of its differences.
 proof fn same_difference(
   readings: [F64],
   follows_gap: [Bool],
@@ -145,7 +142,6 @@ proof fn same_difference(
 
   decreases offset
 
-  fits_in_run(readings, follows_gap, length, run, run.start + offset - 1 + 2 * length)
   if offset == 0 {
     first_difference(readings, length, run, length)
   } else {
@@ -153,6 +149,7 @@ proof fn same_difference(
   }
 }
 
+// What a run adds to the squares, up to the row `end`.
 proof fn slides_along_run(
   readings: [F64],
   follows_gap: [Bool],
@@ -175,7 +172,6 @@ proof fn slides_along_run(
   decreases end - run.start
 
   if run.start < end {
-    fits_in_run(readings, follows_gap, length, run, end)
     slides_along_run(readings, follows_gap, length, run, end - 1)
     if end - 2 * length >= run.start {
       same_difference(readings, follows_gap, length, run, end - 2 * length - run.start)

@@ -11,7 +11,7 @@ const sample_size = 8192
 
 // Prints what `fill` adds if `out` is none.
 pub fn save(out: Path?, fill: fn(fn([u8]) fails io.Error) fails io.Error) {
-  claim never uses files except [files.read, io.save_or_print, fill]
+  claim never uses files except [files.read, io.save_or_print]
   claim before io.save_or_print(saved, _) {
     identical(saved, out) and any check_replaceable(checked) returned _ { identical(checked, out) }
   }

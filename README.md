@@ -19,6 +19,9 @@ helps each one, and reads its white noise, bias instability and random walk from
 browser to see its pairs. `report` prints the points and the figures, and `points` lists the points
 as CSV. `./allan plot --help` lists the options.
 
+`-o` only replaces an empty file or an earlier plot, report or list of points. Any other file may be
+a recording, so you have to remove it yourself, even if `simulate` made it.
+
 ## Your own recordings
 
 A recording is a CSV file with a header. One column is the time in seconds, and each other column is
@@ -52,16 +55,23 @@ sharing no reading. It's left off if that's under 5, or under `--min-pairs`.
 
 ## What's proved, and what's tested
 
-Proved:
-- A recording is cut into runs that hold no gap, and that have each reading exactly once. Spotting
-  gaps in the time stamps is only tested.
-- A point's count of pairs is exactly the number that fit inside those runs, and so is its count of
-  disjoint pairs. That the deviation is made of just those pairs is tested, against a model that
-  tries every pair.
-- Of the averaging lengths that are tried, one gets a point exactly when it has enough disjoint pairs.
-- A noise figure comes only from a stretch that's long enough and holds its slope. The formula for
-  the slope between two points, and the figure's value, are only tested.
+Each proof stops somewhere, and what's past that is only tested.
 
-Everything else is only tested: the deviations against NIST's published test sets, the bands and
-figures against simulated sensors with known noise, reading CSV, writing the results, and refusing
-to overwrite a recording. It hasn't been tried on a real gyroscope's recording.
+| Proved | Only tested |
+|-|-|
+| A time step is a gap exactly when it's more than 40% off the usual one. | Working out the usual step, and reading the times and the readings from the file. |
+| A point counts every pair that spans no gap, and no other. Its count of disjoint pairs is the most that could be chosen from those. | That each command analyzes the right column with the right options, and prints what came out. |
+| A point's deviation is made of one squared difference for each of those pairs, and nothing else. No reading from the other side of a gap has any effect on a difference. | That this difference, which is updated from one pair to the next, is that of the two averages. The factors for units, and the bands. |
+| Of the averaging lengths that are tried, one gets a point exactly when it has enough disjoint pairs. | Which lengths are tried. |
+| A noise figure comes only from a stretch that's long enough and holds its slope. It's the earliest such stretch, at its full length, and the value is read from that stretch's points alone. A kind of noise has no figure only if it has no such stretch. (A flat or rising one doesn't count if it starts before the white noise.) | The fit that turns those points into a value, and what's printed or drawn for it. |
+| A file is only changed by a save, and every save first checks what has that name. If that's a file, it has to pass as replaceable. `/dev/stdout`, `/dev/fd/1` and `/dev/stderr` are written without a check. | Telling a result from a recording, which goes by how the file starts, and checking again when the output is ready. A recording that takes the name between that last check and the end of the save would still be replaced. |
+
+The tests compare:
+- the deviations with NIST's published test sets, and with a model that tries every pair, from the
+  CSV file to what `points` prints
+- the bands and the figures with simulated sensors whose noise is known
+- the plot with its own axes. It's read back from the SVG, and each dot, curve, band and guide has to
+  be within half a pixel of its place, in its sensor's color. The labels and the table are read too.
+
+Refusing a damaged recording is only tested too. The program hasn't been tried on a real gyroscope's
+recording.

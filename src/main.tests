@@ -1,4 +1,5 @@
 // These tests run the real main on a simulated machine.
+import sim
 import server/scenarios { CommandResult, check_all_or_nothing, read_file, run_command, write_file }
 
 // Its readings alternate, and jump by 100 during a pause.
@@ -143,6 +144,21 @@ test "an earlier result or an empty file is replaced" with scenarios {
         expect read_file("out") == run_command(command).stdout
       }
     }
+  })
+}
+
+test "a recording that takes a free name at any moment of a save is kept" with scenarios {
+  operation = each(1..=40)
+  with_tool(() => {
+    (_, arrival) = sim.pause_at_file_operation(
+      operation,
+      1m,
+      () => run_command("simulate --hours 0.001 -o new.csv"),
+      _ => write_file("new.csv", paused),
+    )
+
+    if operation == 40 { expect arrival is none }  // So no moment was left out.
+    if arrival is not none { expect read_file("new.csv") == paused }
   })
 }
 

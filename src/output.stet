@@ -16,6 +16,13 @@ pub fn save(out: Path?, fill: fn(fn([u8]) fails io.Error) fails io.Error) {
     identical(saved, out) and any check_replaceable(checked) returned _ { identical(checked, out) }
   }
 
+  // A name that was free is never given to a save that can replace a file.
+  claim before io.save_or_print(_, _) {
+    if out is some(named) and not is_stream(named) {
+      any io.stat_no_follow(seen) returned found { identical(seen, named) and found is not none }
+    }
+  }
+
   check_replaceable(out)
   io.save_or_print(out, add => {
     fill(add)

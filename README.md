@@ -64,7 +64,7 @@ Each proof stops somewhere, and what's past that is only tested.
 | A point's deviation is made of one squared difference for each of those pairs, and nothing else. No reading from the other side of a gap has any effect on a difference. | That this difference, which is updated from one pair to the next, is that of the two averages. The factors for units, and the bands. |
 | Of the averaging lengths that are tried, one gets a point exactly when it has enough disjoint pairs. | Which lengths are tried. |
 | A noise figure comes only from a stretch that's long enough and holds its slope. It's the earliest such stretch, at its full length, and the value is read from that stretch's points alone. A kind of noise has no figure only if it has no such stretch. (A flat or rising one doesn't count if it starts before the white noise.) | The fit that turns those points into a value, and what's printed or drawn for it. |
-| A file is only changed by a save, and every save first checks what has that name. If that's a file, it has to pass as replaceable. `/dev/stdout`, `/dev/fd/1` and `/dev/stderr` are written without a check. | Telling a result from a recording, which goes by how the file starts, and checking again when the output is ready. A recording that takes the name between that last check and the end of the save would still be replaced. |
+| A file is only changed by a save. If the name was free, the save is of the kind that fails when it has been taken since. If a file has the name, it first has to pass as replaceable. `/dev/stdout`, `/dev/fd/1` and `/dev/stderr` are written without a check. | Telling a result from a recording, which goes by how the file starts, and checking again when the output is ready. Where a file or a link already had the name, a recording that takes its place between that last check and the end of the save would still be replaced. |
 
 The tests compare:
 - the deviations with NIST's published test sets, and with a model that tries every pair, from the

@@ -1,4 +1,6 @@
 // Prints or saves what a command made, without ever replacing a recording.
+import file_changes
+import file_details
 import io
 import ./chart
 import ./report
@@ -11,7 +13,7 @@ const sample_size = 8192
 
 // Prints what `fill` adds if `out` is none.
 pub fn save(out: Path?, fill: fn(fn([u8]) fails io.Error) fails io.Error) {
-  claim never uses files except [files.read, io.save_or_print]
+  claim never uses files except [files.read, io.save_or_print, save_new]
   claim before io.save_or_print(saved, _) {
     identical(saved, out) and any check_replaceable(checked) returned _ { identical(checked, out) }
   }
@@ -23,6 +25,11 @@ pub fn save(out: Path?, fill: fn(fn([u8]) fails io.Error) fails io.Error) {
     }
   }
 
+  if out is some(path) and not is_stream(path) and io.stat_no_follow(path) is none {
+    save_new(path, fill)
+    return
+  }
+
   check_replaceable(out)
   io.save_or_print(out, add => {
     fill(add)
@@ -30,6 +37,23 @@ pub fn save(out: Path?, fill: fn(fn([u8]) fails io.Error) fails io.Error) {
     // A long simulation takes a while, and a recording may have been given the name meanwhile.
     check_replaceable(out)
   })
+}
+
+// Like `io.save_new`, but a piece at a time. The rename itself fails if the name has been taken.
+fn save_new(path: Path, fill: fn(fn([u8]) fails io.Error) fails io.Error) {
+  claim never uses files except [
+    file_details.with_parent,
+    file_changes.save_many,
+    file_changes.SaveBatch.stage,
+  ]
+  claim before file_changes.SaveBatch.stage(options: given) { given.overwrite is :nothing }
+
+  options = file_changes.SaveOptions { mode: 0o666, overwrite: :nothing }
+  file_details.with_parent(path, (folder, name) => {
+    file_changes.save_many((edit batch) => batch.stage(folder, name, options, fill))
+  }) catch io.Error { reason: :exists, .. } {
+    fail Occupied { name: path.display() }
+  }
 }
 
 fn check_replaceable(out: Path?) {

@@ -35,3 +35,11 @@ echo earlier > log
 "$PROGRAM" points gyro.csv -o /dev/stdout >> log
 "$PROGRAM" points gyro.csv -o /dev/stderr 2>> log
 echo earlier | cat - expected expected | cmp - log
+
+# A logger that has just started has an empty file, since its first rows are still in its buffer.
+exec 3> live.csv
+if "$PROGRAM" points gyro.csv -o live.csv 2> err 3>&-; then exit 1; fi
+grep -q "won't be overwritten" err
+cat gyro.csv >&3
+exec 3>&-
+cmp live.csv gyro.csv

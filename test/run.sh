@@ -43,3 +43,20 @@ grep -q "won't be overwritten" err
 cat gyro.csv >&3
 exec 3>&-
 cmp live.csv gyro.csv
+
+# Whatever a file holds so far and whatever it's called, it's kept until its writer has closed it.
+ln -s live.csv latest
+for contents in /dev/null expected; do
+  for name in live.csv latest; do
+    for command in "plot gyro.csv --min-pairs 1" "report gyro.csv" "points gyro.csv" "simulate --hours 0.001"; do
+      cat $contents > live.csv
+      exec 3>> live.csv
+      if "$PROGRAM" $command -o $name 2> err 3>&-; then exit 1; fi
+      grep -q "won't be overwritten" err
+      cmp live.csv $contents
+      exec 3>&-
+      "$PROGRAM" $command -o $name
+      "$PROGRAM" $command | cmp - live.csv
+    done
+  done
+done

@@ -12,7 +12,8 @@
   one. Nothing is filled in.
 - **Which files may `--out` replace?** A recording can be in any format, so only an empty file or an
   earlier result of `plot`, `report` or `points` is replaced. Any other file has to be removed
-  first, even a recording that `simulate` made.
+  first, even a recording that `simulate` made. A file that a program has open for writing is
+  refused too, where the system can tell: on Linux, for the user's own file on a local disk.
 - **"Several units"** is read as several sensors, and not as several units of measure.
 
 ## Rules that must always hold

@@ -68,7 +68,21 @@ fn check_replaceable(out: Path?) {
 
   var sample = List.filled(sample_size, u8(0))
   size = io.open(path).read_at(0, edit sample)
-  if not is_replaceable(sample[..size]) { fail Occupied { name: path.display() } }
+  if not is_replaceable(sample[..size]) or is_being_written(path) {
+    fail Occupied { name: path.display() }
+  }
+}
+
+// A logger's file is empty until its buffer fills. Some systems can't tell that it's open.
+fn is_being_written(path: Path) -> Bool {
+  // This is denied for a descriptor such as /dev/fd/3, which a save writes to and never replaces.
+  is_open = io.is_open_for_writing(
+    file_details.resolve_link(path)
+  ) catch io.Error { reason: :denied, .. } {
+    return false
+  }
+
+  is_open == true
 }
 
 // These are added to, and never replaced, even when the shell has sent them to a file.

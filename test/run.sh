@@ -35,6 +35,8 @@ echo earlier > log
 "$PROGRAM" points gyro.csv -o /dev/stdout >> log
 "$PROGRAM" points gyro.csv -o /dev/stderr 2>> log
 echo earlier | cat - expected expected | cmp - log
+"$PROGRAM" points gyro.csv -o /dev/fd/3 3> handed
+cmp handed expected
 
 # A logger that has just started has an empty file, since its first rows are still in its buffer.
 exec 3> live.csv

@@ -32,6 +32,17 @@ test "the time's unit comes from the user, or else from its name" {
   expect parse("t,x\n0,1\n250,1", Layout { time_unit: :ms }).interval == 0.25
 }
 
+test "a unit in the time's name isn't mistaken for seconds" {
+  (name, seconds) = each(
+    ("s1_time_ms", 1e-3),
+    ("TimeUS", 1e-6),
+    ("Time (µs)", 1e-6),
+    ("time (milliseconds)", 1e-3),
+    ("Time (min)", 60.0),
+  )
+  expect parse("{name},x\n0,1\n1,1").interval == seconds
+}
+
 test "the time column is found by its name" {
   name = each("t", "t_rel", "Timestamp", "elapsed seconds")
   expect shown(parse("temp,{name}\n7,0\n5,1")) == ["temp [7, 5]"]

@@ -43,6 +43,44 @@ test "a unit in the time's name isn't mistaken for seconds" {
   expect parse("{name},x\n0,1\n1,1").interval == seconds
 }
 
+test "a unit is understood however it's spelled, and wherever it is in the name" {
+  (spellings, seconds) = each(
+    ("s sec secs second seconds", 1.0),
+    ("ms mS msec mSecs millis millisec milliseconds milli_seconds", 1e-3),
+    ("us uS \u{b5}s \u{3bc}s usec \u{b5}sec micros microSeconds micro-second", 1e-6),
+    ("ns nsec nsecs nanos nanosec nanoseconds", 1e-9),
+    ("min mins minute minutes", 60.0),
+    ("h hr hrs hour hours", 3600.0),
+  )
+  for unit in spellings.words() {
+    var names: List<Text> = [
+      "t_{unit}",
+      "Time ({unit})",
+      "time/{unit}",
+      "{unit}_time",
+      "timestamp{unit}",
+      "TIME{unit.upper_ascii()}",
+      "time_{unit.lower_ascii()}SinceBoot",
+    ]
+    if seconds <= 1.0 { names.append(["s1_time_{unit}", "sensor's time [{unit}]"]) }
+    for name in names {
+      expect (name, parse("{name},x\n0,1\n1,1").interval) == (name, seconds)
+      expect parse("{name},x\n0,1\n1,1", Layout { time_unit: :ms }).interval == 1e-3
+    }
+  }
+}
+
+test "a name without a unit means seconds" {
+  name = each("time", "timestamps", "bus_time", "timeStatus", "MEMS time", "admin_time", "time_n")
+  expect parse("{name},x\n0,1\n1,1").interval == 1.0
+}
+
+test "a name with two units isn't guessed at" {
+  name = each("h1_time_ms", "s1_time_min", "time_min (s)", "US time [ms]")
+  expect refusal("{name},x\n0,1\n1,1") == "the unit of {name} isn't clear, so give --time-unit"
+  expect parse("{name},x\n0,1\n1,1", Layout { time_unit: :ms }).interval == 1e-3
+}
+
 test "the time column is found by its name" {
   name = each("t", "t_rel", "Timestamp", "elapsed seconds")
   expect shown(parse("temp,{name}\n7,0\n5,1")) == ["temp [7, 5]"]

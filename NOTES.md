@@ -26,7 +26,10 @@
 
 ## Other rules
 - The time column is the first whose name has "time" or the word "seconds" in it, is `t` or starts
-  with `t_`. The word `ms`, `us` or `ns` in its name gives its unit. Time stamps are plain numbers.
+  with `t_`. Time stamps are plain numbers.
+- The time's unit is the one in its name, from nanoseconds to hours, as in `TimeUS` or
+  `time (milliseconds)`. A name with no known unit means seconds. One with two needs `--time-unit`,
+  unless they're seconds and a smaller unit, which wins.
 - The usual time step is the mean of the steps that are within a factor of 1.6 of their median.
 - A file with a time column refuses `--rate`, which would hide its gaps.
 - `NA` is a missing reading too, and so is a blank line in a file without time stamps.

@@ -13,6 +13,8 @@ pub table TimeUnit | seconds: F64 {
   ms               | 1e-3
   us               | 1e-6
   ns               | 1e-9
+  min              | 60.0
+  h                | 3600.0
 }
 
 // What the user said about the files. Whatever is left out is taken from the header.
@@ -187,7 +189,45 @@ fn names_a_time(name: Str) -> Bool {
     or words_of(name).has("seconds")
 }
 
-// As in `time_ms` or `timestamp [ns]`.
+// As in `time_ms`, `TimeUS` or `timestamp [nanoseconds]`.
 fn unit_named_in(name: Str) -> TimeUnit {
-  words_of(name).filter_map(word => TimeUnit.from_name(word)).first() else :s
+  bare = name.lower_ascii().replace("timestamp", " ").replace("time", " ")
+  var units = List<TimeUnit>()
+  for word in words_of(bare) + words_of(spaced_at_capitals(name)) {
+    if unit_spelled(word) is some(unit) { units.push_unique(unit) }
+  }
+
+  // Seconds may be part of a smaller unit's name, as in `milli_seconds` or `mS`.
+  if units.any(unit => unit.seconds < 1.0) { units.retain(unit => unit is not :s) }
+  if units.size > 1 {
+    fail Invalid { reason: "the unit of {name} isn't clear, so give --time-unit" }
+  }
+
+  units.first() else :s
+}
+
+fn spaced_at_capitals(name: Str) -> Text {
+  var spaced = "", previous: Char = ' '
+  for character in name.chars {
+    if previous is 'a'..='z' and character is 'A'..='Z' { spaced.push(' ') }
+    spaced.push_char(character)
+    previous = character
+  }
+
+  spaced
+}
+
+fn unit_spelled(word: Str) -> TimeUnit? {
+  var short = Text(word)
+  for long in ["seconds", "second", "secs", "sec"] { short = short.replace(long, "s") }
+
+  match short {
+    "s" => :s
+    "ms" | "milli" | "millis" => :ms
+    "us" | "\u{b5}s" | "\u{3bc}s" | "micro" | "micros" => :us  // The micro sign, and a Greek mu.
+    "ns" | "nano" | "nanos" => :ns
+    "min" | "mins" | "minute" | "minutes" => :min
+    "h" | "hr" | "hrs" | "hour" | "hours" => :h
+    else => none
+  }
 }

@@ -117,6 +117,13 @@ test "a file that can't be a recording is refused" {
   expect refusal("t,x\n0,1", Layout { columns: ["y"] }) == "there's no column y, only t, x"
 }
 
+test "a row of readings is never taken for the header, even if some are missing" {
+  cells = ["0.5", "-2e3", "", "NA", "nan", "-NaN"]
+  expect refusal("{each(cells)},{each(cells)}\n1,2\n3,4", Layout { rate: 1.0 }) != "accepted"
+  expect refusal("0.00,{each(cells)}\n1,2\n3,4", Layout { rate: 1.0 })
+    == "the first line has to name the columns"
+}
+
 test "a damaged file is refused or read whole" (position: u8, new_byte: u8?) {
   var text = copy "t,x,\"y\"\n0,1.5,\n1,nan,-2e3\n\n2,3,4\n".bytes
   index = Int(position) % text.size

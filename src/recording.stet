@@ -139,7 +139,7 @@ fn number_in(rows: csv.LineReader, cell: Int) -> F64 {
 }
 
 fn plan_for(names: [Text], layout: Layout) -> Plan {
-  if names.all(name => name.to_float() is not none) {
+  if names.all(name => is_missing(name) or name.to_float() is not none) {
     fail Invalid { reason: "the first line has to name the columns" }
   }
 

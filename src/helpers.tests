@@ -6,10 +6,29 @@ import ./synthetic { Gyro, Noise }
 // Records a made-up gyroscope ten times a second, and analyzes that.
 pub fn simulated(noise: Noise, rows: Size, seed: Int, rows_between_gaps: Int? = none) -> Sensor {
   var gyro = Gyro.new(noise, 0.1, rows, seed)
-  column = Column { name: "z", readings: List.filled_by(rows, _ => gyro.read()) }
-  follows_gap = List.filled_by(rows, row => rows_between_gaps is some(period) and row % period == 0)
+  analyzed("seed {seed}", List.filled_by(rows, _ => gyro.read()), rows_between_gaps)
+}
+
+// The same behind a low-pass filter, each of whose stages remembers about `memory` readings.
+pub fn filtered(noise: Noise, rows: Size, stages: Size, memory: F64) -> Sensor {
+  var gyro = Gyro.new(noise, 0.1, rows, 1)
+  var readings = List.filled_by(rows, _ => gyro.read())
+  for _ in 0..stages {
+    var level = 0.0
+    for edit reading in readings {
+      level += (reading - level) / memory
+      reading = level
+    }
+  }
+
+  analyzed("filtered", readings, none)
+}
+
+fn analyzed(name: Str, take readings: List<F64>, rows_between_gaps: Int?) -> Sensor {
+  follows_gap =
+    List.filled_by(readings.size, row => rows_between_gaps is some(period) and row % period == 0)
   source = Recording { interval: 0.1, follows_gap, columns: [] }
-  analysis.analyze("seed {seed}", source, column, :degrees_an_hour, 5)
+  analysis.analyze(name, source, Column { name: "z", readings }, :degrees_an_hour, 5)
 }
 
 // A curve without scatter, from 0.1 to 10,000 seconds.

@@ -1,4 +1,4 @@
-import ./helpers { simulated, stepped }
+import ./helpers { filtered, simulated, stepped }
 import ./synthetic { Noise }
 
 test "white noise alone never stops gaining from averaging" {
@@ -15,6 +15,13 @@ test "averaging helps until a random walk takes over" {
   best = sensor.best_point() else panic("the curve has points")
   expect 8.0 <= best.tau <= 12.5
   expect text([sensor]).ends_with("Longer averages get worse.\n")
+}
+
+test "a sensor's filter doesn't hide that averaging helps" {
+  report = text([filtered(Noise { white: 0.5 }, 100_000, 2, 50.0)])
+  expect report.contains("white noise       0.4")
+  expect not report.contains("helps up to about 0.1 s")
+  expect report.ends_with("The curve doesn't turn up within this recording.\n")
 }
 
 test "a stuck sensor gets no advice on averaging" {

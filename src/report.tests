@@ -1,4 +1,4 @@
-import ./helpers { filtered, simulated, stepped }
+import ./helpers { filtered, ideal, simulated, stepped }
 import ./synthetic { Noise }
 
 test "white noise alone never stops gaining from averaging" {
@@ -22,6 +22,26 @@ test "a sensor's filter doesn't hide that averaging helps" {
   expect report.contains("white noise       0.4")
   expect not report.contains("helps up to about 0.1 s")
   expect report.ends_with("The curve doesn't turn up within this recording.\n")
+}
+
+// The two kinds of noise cross at 104 seconds. The slowest filters leave no white stretch.
+test "the best time is the bottom of the valley, whatever the filter" {
+  noise = Noise { white: 0.5, walk: 30.0 }
+  sensor = filtered(noise, 300_000, each(1..=3), each(1.0, 3.0, 10.0, 30.0, 60.0))
+  expect sensor.best_point() is some(best) and 50.0 <= best.tau <= 160.0
+}
+
+// Rounding the filtered readings adds noise of its own, which falls before the filter's hump.
+test "a dip before the white noise isn't the best time" {
+  rounding = each(0.0, 0.001, 0.003, 0.01)
+  points = ideal(tau => min(tau / 100.0, 1.0 / tau.sqrt()) + rounding / tau.sqrt())
+  expect Sensor { ..stepped(), points }.best_point()?.tau == 10_000.0
+}
+
+test "averaging never helps a random walk, whatever its scatter" {
+  for seed in 0..1000 {
+    expect simulated(Noise { walk: 1.0 }, 1000, seed).best_point()?.tau == 0.1
+  }
 }
 
 test "a stuck sensor gets no advice on averaging" {

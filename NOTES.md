@@ -42,7 +42,8 @@
   that starts before the white noise is taken for the sensor's filter, and isn't quoted.
 - The bands assume the least favorable of the three kinds of noise, so they're a little wide.
 - The best averaging time is that of the point whose band has the lowest top. It says "or more"
-  unless a later point's whole band is above that.
+  unless a later point's whole band is above that. A filter makes a curve start low, so it's never
+  before the white noise, and if some bands are wholly below an earlier one, it's one of those.
 - A deviation of zero is listed but not drawn. `plot` fails if there's no point to draw.
 - A label that has no room on the plot is left off. The table below still has its value.
 - A sensor is named by its file, by its column, or by both where it takes both to tell them apart.

@@ -3,6 +3,7 @@ import cli
 import math { pi }
 import ./allan
 import ./confidence
+import ./noise
 import ./pair_rules { deviation_of, disjoint_pairs_in, pairs_in }
 import ./recording { Column, Recording }
 import ./runs { Run }
@@ -108,7 +109,16 @@ fn with_units_and_band(
 pub fn Sensor.is_stuck(self) -> Bool { @points.first()?.deviation == 0.0 }
 
 // The point that's surest to be low. The lowest one is often just a dip in the scatter of the tail.
-pub fn Sensor.best_point(self) -> Point? { @points.min_by(point => point.high) }
+//
+// A sensor's filter makes its curve start low, which says nothing for short averages. So nothing
+// before the white noise counts, and if the curve ever falls, only a point that it has fallen to.
+pub fn Sensor.best_point(self) -> Point? {
+  white = noise.figures(@points).first_where(figure => figure.kind is :white)
+  points = @points[(white?.stretch.first else 0)..]
+  fallen_to =
+    points.filter(point => points.any(other => other.tau < point.tau and other.low > point.high))
+  fallen_to.min_by(point => point.high) else points.min_by(point => point.high)
+}
 
 // Whether some longer average is worse than `best` by more than the bands can explain.
 pub fn Sensor.rises_after(self, best: Point) -> Bool {

@@ -55,6 +55,15 @@ test "the legend has every sensor, even one with no curve" {
   expect picture.contains(">seed 2<") and picture.contains(">too few pairs for any point<")
 }
 
+test "units whose paths differ only at the start can be told apart" {
+  picture = svg([1, 2].map(unit => Sensor {
+    ..white_sensor(unit),
+    name: "unit-{unit}/2027-01-08/STATIC_ROOM_TEMPERATURE_OVERNIGHT/GYRO",
+  }))
+
+  expect picture.count("unit-1/") > picture.count("<title>unit-1/")
+}
+
 test "a long name keeps its end" {
   expect shortened("é".repeat(60) + "z") == "…" + "é".repeat(40) + "z"
 }

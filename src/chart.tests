@@ -64,6 +64,39 @@ test "units whose paths differ only at the start can be told apart" {
   expect picture.count("unit-1/") > picture.count("<title>unit-1/")
 }
 
+// The widths are Helvetica's, in thousandths of the font's size.
+test "any name is in the table in full, clear of the figures and of the next row" {
+  (letter, thousandths) = each(
+    ("é", 556),
+    ("8", 556),
+    ("_", 556),
+    ("w", 722),
+    ("m", 833),
+    ("O", 778),
+    ("W", 944),
+    ("陀", 1000),
+  )
+  name = "first" + letter.repeat(each(0, 20, 37, 38, 200)) + "last"
+  picture = Picture(svg([Sensor { ..stepped(), name }, stepped()]))
+  next = picture.text("stepped")
+  lines = picture.elements.filter(
+    element => element.get("x") == next.get("x")
+      and legend_top < element.number("y") <= next.number("y")
+  )
+
+  expect lines.map(line => line.text).join("") == "{name}200,000 readings at 10 Hz, 0 gapsstepped"
+  for i in 1..lines.size {
+    expect lines[i].number("y") - lines[i - 1].number("y") >= 13.0
+  }
+
+  for line in lines {
+    expect line.number("x") + 0.013 * F64(thousandths * line.text.count(letter)) < first_column
+  }
+
+  note = picture.elements.last() else panic("there's a note")
+  expect next.number("y") + 26.0 <= note.number("y") < picture.elements[0].number("height")
+}
+
 test "a long name keeps its end" {
   expect shortened("é".repeat(60) + "z") == "…" + "é".repeat(40) + "z"
 }

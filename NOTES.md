@@ -47,3 +47,4 @@
 - A deviation of zero is listed but not drawn. `plot` fails if there's no point to draw.
 - A label that has no room on the plot is left off. The table below still has its value.
 - A sensor is named by its file, by its column, or by both where it takes both to tell them apart.
+  The plot's table has each name in full, on as many lines as it takes.

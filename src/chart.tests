@@ -97,10 +97,6 @@ test "any name is in the table in full, clear of the figures and of the next row
   expect next.number("y") + 26.0 <= note.number("y") < picture.elements[0].number("height")
 }
 
-test "a long name keeps its end" {
-  expect shortened("é".repeat(60) + "z") == "…" + "é".repeat(40) + "z"
-}
-
 test "scatter is half the band, rounded up" {
   stretch = noise.Stretch { first: 0, last: 9 }
   expect scatter(Figure { kind: :walk, stretch, value: 50.0, low: 45.0, high: 57.5 }) == "±13%"

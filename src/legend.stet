@@ -6,10 +6,16 @@ const row_height = 42.0
 const first_column = 430.0
 const column_width = 138.0
 
-// What fits before the first column.
-const longest_name = 42
+// A name that doesn't fit before the first column goes on in further lines.
+const name_left = left + 30.0
+const name_width = first_column - name_left - 8.0
+const line_height = 15.0
 
-fn legend_bottom(sensors: [Sensor]) -> F64 { legend_top + 34.0 + row_height * F64(sensors.size) }
+fn legend_bottom(sensors: [Sensor]) -> F64 { legend_top + 34.0 + sensors.map(height_of_row).sum() }
+
+fn height_of_row(sensor: Sensor) -> F64 {
+  row_height + line_height * F64(wrapped(sensor.name).size - 1)
+}
 
 fn legend(sensors: [Sensor]) -> Html {
   var parts = List<Html>()
@@ -20,8 +26,10 @@ fn legend(sensors: [Sensor]) -> Html {
     )
   }
 
+  var y = legend_top + 10.0
   for i, sensor in sensors {
-    parts.push(legend_row(sensor, color_of(i), legend_top + 10.0 + row_height * F64(i)))
+    parts.push(legend_row(sensor, color_of(i), y))
+    y += height_of_row(sensor)
   }
 
   note =
@@ -35,14 +43,16 @@ fn column_left(column: Int) -> F64 { first_column + column_width * F64(column) }
 data Cell { main: Text, detail: Text = "" }
 
 fn legend_row(sensor: Sensor, color: Str, y: F64) -> Html {
-  name = Cell { main: shortened(sensor.name), detail: report.extent(sensor) }
+  name = drawn_cell(wrapped(sensor.name), report.extent(sensor), name_left, y, color)
   var cells = List<Html>()
-  for column, cell in findings(sensor) { cells.push(cell.drawn(column_left(column), y, "#222")) }
+  for column, cell in findings(sensor) {
+    cells.push(drawn_cell([cell.main], cell.detail, column_left(column), y, "#222"))
+  }
 
   """
     <path d="M{px(left)},{px(y)}H{px(right)}" stroke="#d0d4d9"/>
     <path d="M{px(left)},{px(y + 14.0)}h22" stroke="{color}" stroke-width="4"/>
-    {name.drawn(left + 30.0, y, color)}{cells}
+    {name}{cells}
     """
 }
 
@@ -71,20 +81,38 @@ fn scatter(figure: Figure) -> Text {
   "±{(50.0 * (figure.high - figure.low) / figure.value).ceil()}%"
 }
 
-fn Cell.drawn(self, x: F64, y: F64, color: Str) -> Html {
-  """
-    <text x="{px(x)}" y="{px(y + 19.0)}" fill="{color}">{@main}</text>
-    <text x="{px(x)}" y="{px(y + 34.0)}" font-size="11" fill="#666">{@detail}</text>
+fn drawn_cell(lines: [Text], detail: Str, x: F64, y: F64, color: Str) -> Html {
+  var parts = List<Html>(), baseline = y + 19.0
+  for line in lines {
+    parts.push("<text x='{px(x)}' y='{px(baseline)}' fill='{color}'>{line}</text>\n")
+    baseline += line_height
+  }
 
-    """
+  "{parts}<text x='{px(x)}' y='{px(baseline)}' font-size='11' fill='#666'>{detail}</text>\n"
 }
 
-// Keeps the end of a long name, since that's where paths and columns differ.
-fn shortened(name: Str) -> Text {
-  characters = name.char_list()
-  if characters.size <= longest_name { return name }
+fn wrapped(name: Str) -> List<Text> {
+  var lines = List<Text>(), line = "", used = 0.0
+  for character in name.chars {
+    if used + room_for(character) > name_width {
+      lines.push(replace(edit line, ""))
+      used = 0.0
+    }
 
-  var short = "…"
-  for character in characters.last_items(longest_name - 1) { short.push_char(character) }
-  short
+    line.push_char(character)
+    used += room_for(character)
+  }
+
+  lines.push(line)
+  lines
+}
+
+// In pixels. The viewer chooses the font, so this errs on the wide side.
+fn room_for(character: Char) -> F64 {
+  match character {
+    'm' | 'w' | 'M' | 'W' => 13.0
+    'A'..='Z' => 10.2
+    'a'..='z' | '0'..='9' | ' ' | '_' | '-' | '.' | '/' => 7.3
+    else => 13.0
+  }
 }

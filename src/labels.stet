@@ -40,7 +40,16 @@ pub fn place(anchor: Spot, width: F64, height: F64, frame: Area, taken: [Area]) 
   }
 
   candidates.sort_by(area => awkwardness(area, anchor))
-  candidates.first_where(area => frame.holds(area) and not taken.any(other => other.overlaps(area)))
+
+  // What's in the way of one place is in the way of many, so few of them need a search of `taken`.
+  var obstacles = List<Area>()
+  for area in candidates {
+    if not frame.holds(area) or obstacles.any(other => other.overlaps(area)) { continue }
+    obstacle = taken.first_where(other => other.overlaps(area)) else return area
+    obstacles.push(obstacle)
+  }
+
+  none
 }
 
 // Mostly the distance to the anchor, but among near places a centered one is better.

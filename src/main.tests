@@ -190,6 +190,16 @@ test "a simulated recording can be read back" with scenarios {
   })
 }
 
+test "simulated noise of any size can be read back" with scenarios {
+  power = each(-90, -60, -40, 0, 40, 60, 90)
+  with_tool(() => {
+    command = "simulate --hours 0.5 --rate 1 --white 1e{power} --bias 0 --walk 0 -o made.csv"
+    expect run_command(command) == CommandResult {}
+    expect cells("made.csv", "deviation_deg_h")[0].to_float() is some(deviation)
+      and (deviation / F64.from_decimal(60, power)).is_near(1.0, 0.05)
+  })
+}
+
 // The true variance is from 1/5.024 to 1/0.000982 times what a single pair shows.
 test "each point has a 95% interval" with scenarios {
   with_tool(() => {

@@ -5,6 +5,7 @@ import system
 import ./allan
 import ./analysis { RateUnit, Sensor }
 import ./chart
+import ./numbers
 import ./output
 import ./recording { Recording }
 import ./report
@@ -107,7 +108,7 @@ fn write_simulation(settings: Simulation) {
   output.save(settings.out?.path(), add => {
     add("time,rate\n")
     for row in 0..rows {
-      add("{F64(row) / settings.rate},{F32(gyro.read() / 3600.0)}\n")
+      add("{F64(row) / settings.rate},{numbers.compact(gyro.read() / 3600.0)}\n")
     }
   })
 }

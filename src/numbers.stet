@@ -21,6 +21,11 @@ pub fn measured(number: F64, digits: Int) -> Text {
   }).trim_suffix(".")
 }
 
+// About eight digits, which is quick to write. A number that's near an F32's limits keeps them all.
+pub fn compact(number: F64) -> Text {
+  if 1e-37 <= number.abs() <= 1e38 { "{F32(number)}" } else { "{number}" }
+}
+
 expect significant(0.012345, 3) == "0.0123"
 expect significant(98765.0, 3) == "98800"
 expect significant(0.09999999, 3) == "0.1"

@@ -87,6 +87,11 @@ fn is_being_written(path: Path) -> Bool {
 
 // These are added to, and never replaced, even when the shell has sent them to a file.
 fn is_stream(path: Path) -> Bool {
+  // The claims above let off whatever this accepts, and /dev/shm may hold recordings.
+  claim if result {
+    ["/dev/stdout", "/dev/fd/1", "/dev/stderr"].any(name => name == path.display())
+  }
+
   path.display() is "/dev/stdout" | "/dev/fd/1" | "/dev/stderr"
 }
 

@@ -70,12 +70,25 @@ pub fn Reader.add_line(edit self, line: [u8]) {
 pub fn Reader.finish(take self) -> Recording {
   @accept(@rows.end())
   plan = @plan else fail Invalid { reason: "there are no rows of readings" }
-  match plan.timebase {
+  assembled(plan.timebase, @times, take @columns)
+}
+
+fn assembled(timebase: Timebase, times: [F64], take columns: List<Column>) -> Recording {
+  claim if succeeds and timebase is :steady(_) {
+    every is_late in result.follows_gap { not is_late }
+  }
+
+  claim if succeeds and timebase is :stamps(_, _) {
+    times.size >= 2
+      and timing.marks_the_gaps(result.follows_gap, times, timing.usual_interval(times))
+  }
+
+  match timebase {
     :steady(rate) => {
-      follows_gap = List.filled(@columns[0].readings.size, false)
-      Recording { interval: 1.0 / rate, follows_gap, columns: take @columns }
+      follows_gap = List.filled(columns[0].readings.size, false)
+      Recording { interval: 1.0 / rate, follows_gap, columns }
     }
-    :stamps(_, unit) => stamped(@times, unit, take @columns)
+    :stamps(_, unit) => stamped(times, unit, columns)
   }
 }
 

@@ -86,6 +86,14 @@ test "the time column is found by its name" {
   expect shown(parse("temp,{name}\n7,0\n5,1")) == ["temp [7, 5]"]
 }
 
+test "time stamps that count from 1970 still show one dropped row at 1 kHz" {
+  (name, start, end) = each(("time", "1799447075.00", ""), ("time_ns", "179944707500", "000000"))
+  rows = [0, 1, 2, 4, 5].map(tick => "{start}{tick}{end},1")
+  recording = parse("{name},x\n{rows.join("\n")}")
+  expect (recording.interval / 0.001).is_near(1.0, 1e-3)
+  expect recording.follows_gap == [false, false, false, true, false]
+}
+
 test "without time stamps, a blank line is a missing sample" {
   recording = parse("x\n1\n\n2\n \n3", Layout { rate: 4.0 })
   expect recording.interval == 0.25

@@ -23,6 +23,11 @@ for name in gyro.csv link; do
 done
 cmp gyro.csv before
 
+# A new result has the permissions of any new file.
+umask 027
+"$PROGRAM" points gyro.csv -o shared.csv
+ls -l shared.csv | grep -q '^-rw-r-----'
+
 # Pipes and streams are still written, and nothing is read from them.
 "$PROGRAM" points gyro.csv > expected
 mkfifo pipe

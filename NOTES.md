@@ -1,13 +1,28 @@
 # Notes
 
 ## Open questions about the spec
+- **Should a last line without a line ending be refused?** It's read, since CSV allows it. But a
+  logger that's killed can leave `8.3` of `8.3e-04`, and that one reading can hide every figure.
+  The line could be refused, or dropped with a warning.
+- **Should time stamps that don't show when each reading was taken be refused?** They're believed.
+  Whole milliseconds make false gaps from about 470 Hz up, and 833 Hz is read as 1,000 Hz. Rows that
+  are stamped in bursts get the burst's rate, and figures to match. If most rows are lost, or the
+  rate changes from 100 to 66 Hz, unequal steps are averaged together. The printed rate and gaps are
+  the only sign. Such files could be refused, or `--rate` could say what step to expect.
+- **Should a filter's rise be quoted when there's no white stretch after it?** It is, as it holds the
+  slope. A 5 Hz filter at 1 kHz gave a random walk of 5,240 °/h/√h for a true 600, and twice the true
+  bias instability. An option for the shortest averaging time would let the user leave it out.
+- **Should a column's name say what's in it?** Only the time's does. `z [rad/s]` is read as deg/s
+  without `--unit`, and a column of row numbers or temperatures is a sensor. Time stamps under a name
+  that isn't known, such as `t (s)`, need `--time`: with `--rate`, their gaps aren't seen.
 - **Which pairs count toward "too few"?** Overlapping pairs can number thousands while they all
   compare the same two stretches of time. So a point reports every pair that it used, but is kept
   only if 5 of them share no sample.
 - **How long is "sustained", and how close is "matching"?** Taken as a factor of 5 in averaging
   time, or 10 for a flat stretch, within 0.1 of the slope from end to end, and within 0.15 over
   every doubling or more. So a curve with only a narrow valley gets no bias instability, although
-  many data sheets would quote its lowest point.
+  many data sheets would quote its lowest point. Scatter in the tail can pass too: 1 in 600 simulated
+  recordings with no white stretch got a white figure from it, and lost its bias instability.
 - **What is a gap?** Taken as a missing reading, or a time step that is more than 40% off the usual
   one. Nothing is filled in.
 - **Which files may `--out` replace?** A recording can be in any format, so only an empty file or an

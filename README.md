@@ -35,6 +35,10 @@ a sensor, in deg/s.
 - `--column` picks sensors, and `--unit` takes `rad/s` or `deg/h`.
 - `--time` and `--time-unit` describe the time column. If there's none, give `--rate`.
 - An empty or NaN cell, or a skip in the time, is a gap.
+- Check the rate and the number of gaps that are printed. Coarse or bursty time stamps make both
+  wrong, and the figures with them.
+- If the logger was stopped partway through a line, remove that line. A number that's cut short is
+  still read as a number.
 
 Twelve hours at 1 kHz, which is 43 million rows, takes about 9 seconds and 1.4 GB of memory.
 
@@ -59,12 +63,12 @@ Each proof stops somewhere, and what's past that is only tested.
 
 | Proved | Only tested |
 |-|-|
-| A time step is a gap exactly when it's more than 40% off the usual one. | Working out the usual step, and reading the times and the readings from the file. |
+| A time step is a gap exactly when it's more than 40% off the usual one. Without time stamps, no step is. | Working out the usual step, and reading the times and the readings from the file. |
 | A point counts every pair that spans no gap, and no other. Its count of disjoint pairs is the most that could be chosen from those. | That each command analyzes the right column with the right options, and prints what came out. |
 | A point's deviation is made of one squared difference for each of those pairs, and nothing else. No reading from the other side of a gap has any effect on a difference. | That this difference, which is updated from one pair to the next, is that of the two averages. The factors for units, and the bands. |
 | Of the averaging lengths that are tried, one gets a point exactly when it has enough disjoint pairs. | Which lengths are tried. |
 | A noise figure comes only from a stretch that's long enough and holds its slope. It's the earliest such stretch, at its full length, and the value is read from that stretch's points alone. A kind of noise has no figure only if it has no such stretch. (A flat or rising one doesn't count if it starts before the white noise.) | The fit that turns those points into a value, and what's printed or drawn for it. |
-| A file is only changed by a save. If the name was free, the save is of the kind that fails when it has been taken since. If a file has the name, it first has to pass as replaceable. `/dev/stdout`, `/dev/fd/1` and `/dev/stderr` are written without a check. | Telling a result from a recording, which goes by how the file starts, and checking again when the output is ready. Where a file or a link already had the name, a recording that takes its place between that last check and the end of the save would still be replaced. |
+| A file is only changed by a save. If the name was free, the save is of the kind that fails when it has been taken since. If a file has the name, it first has to pass as replaceable. `/dev/stdout`, `/dev/fd/1` and `/dev/stderr` are written without a check. | Telling a result from a recording, which goes by how the file starts and whether it's open for writing, and checking again when the output is ready. Where a file or a link already had the name, a recording that takes its place between that last check and the end of the save would still be replaced. |
 
 The tests compare:
 - the deviations with NIST's published test sets, and with a model that tries every pair, from the
@@ -73,5 +77,5 @@ The tests compare:
 - the plot with its own axes. It's read back from the SVG, and each dot, curve, band and guide has to
   be within half a pixel of its place, in its sensor's color. The labels and the table are read too.
 
-Refusing a damaged recording is only tested too. The program hasn't been tried on a real gyroscope's
-recording.
+Refusing a damaged recording and choosing the best averaging time are only tested too. The program
+hasn't been tried on a real gyroscope's recording.

@@ -13,23 +13,8 @@
   slope. A 5 Hz filter at 1 kHz gave a random walk of 5,240 °/h/√h for a true 600, and twice the true
   bias instability. An option for the shortest averaging time would let the user leave it out.
 - **Should a column's name say what's in it?** Only the time's does. `z [rad/s]` is read as deg/s
-  without `--unit`, and a column of row numbers or temperatures is a sensor. Time stamps under a name
-  that isn't known, such as `t (s)`, need `--time`: with `--rate`, their gaps aren't seen.
-- **Which pairs count toward "too few"?** Overlapping pairs can number thousands while they all
-  compare the same two stretches of time. So a point reports every pair that it used, but is kept
-  only if 5 of them share no sample.
-- **How long is "sustained", and how close is "matching"?** Taken as a factor of 5 in averaging
-  time, or 10 for a flat stretch, within 0.1 of the slope from end to end, and within 0.15 over
-  every doubling or more. So a curve with only a narrow valley gets no bias instability, although
-  many data sheets would quote its lowest point. Scatter in the tail can pass too: 1 in 600 simulated
-  recordings with no white stretch got a white figure from it, and lost its bias instability.
-- **What is a gap?** Taken as a missing reading, or a time step that is more than 40% off the usual
-  one. Nothing is filled in.
-- **Which files may `--out` replace?** A recording can be in any format, so only an empty file or an
-  earlier result of `plot`, `report` or `points` is replaced. Any other file has to be removed
-  first, even a recording that `simulate` made. A file that a program has open for writing is
-  refused too, where the system can tell: on Linux, for the user's own file on a local disk.
-- **"Several units"** is read as several sensors, and not as several units of measure.
+  without `--unit`. Time stamps under a name that isn't known, such as `t (s)`, need `--time`: with
+  `--rate`, their gaps aren't seen.
 
 ## Rules that must always hold
 1. No average spans a gap in my recording.
@@ -40,6 +25,10 @@
 6. My recordings are never overwritten, and a damaged one is refused and not guessed at.
 
 ## Other rules
+- "Several units" are several sensors, and not several units of measure.
+- A column of row numbers or temperatures is a sensor like any other.
+- A gap is a missing reading, or a time step that's more than 40% off the usual one. Nothing is
+  filled in.
 - The time column is the first whose name has "time" or the word "seconds" in it, is `t` or starts
   with `t_`. Time stamps are plain numbers.
 - The time's unit is the one in its name, from nanoseconds to hours, as in `TimeUS` or
@@ -53,6 +42,10 @@
 - Numbers over 1e100, and time steps under 1e-100 s, are refused so that nothing overflows.
 - Missing readings at the start or the end of a recording don't count as gaps.
 - Averaging lengths are round numbers of readings, about ten to a decade.
+- A point reports every pair that it used, but is kept only if 5 of them share no reading.
+- A stretch covers a factor of 5 in averaging time, or 10 if it's flat. It's within 0.1 of its slope
+  from end to end, and within 0.15 over every doubling or more. So a curve with only a narrow valley
+  gets no bias instability.
 - Each kind of noise is read from the earliest stretch that holds its slope. A flat or rising stretch
   that starts before the white noise is taken for the sensor's filter, and isn't quoted.
 - The bands assume the least favorable of the three kinds of noise, so they're a little wide.
@@ -63,3 +56,8 @@
 - A label that has no room on the plot is left off. The table below still has its value.
 - A sensor is named by its file, by its column, or by both where it takes both to tell them apart.
   The plot's table has each name in full, on as many lines as it takes.
+- `--out` replaces only an empty file or an earlier result of `plot`, `report` or `points`. A file
+  that a program has open for writing is refused too, where the system can tell: on Linux, for the
+  user's own file on a local disk.
+- Rule 6 has one exception, which the owner accepts: a recording that takes the place of such a file
+  between the last check and the end of the save is replaced.

@@ -8,7 +8,7 @@
   Whole milliseconds make false gaps from about 470 Hz up, and 833 Hz is read as 1,000 Hz. Rows that
   are stamped in bursts get the burst's rate, and figures to match. If most rows are lost, or the
   rate changes from 100 to 66 Hz, unequal steps are averaged together. The printed rate and gaps are
-  the only sign. Such files could be refused, or `--rate` could say what step to expect.
+  the only sign. Such files could be refused.
 - **Should a filter's rise be quoted when there's no white stretch after it?** It is, as it holds the
   slope. A 5 Hz filter at 1 kHz gave a random walk of 5,240 °/h/√h for a true 600, and twice the true
   bias instability. An option for the shortest averaging time would let the user leave it out.
@@ -35,7 +35,7 @@
   `time (milliseconds)`. A name with no known unit means seconds. One with two needs `--time-unit`,
   unless they're seconds and a smaller unit, which wins.
 - The usual time step is the mean of the steps that are within a factor of 1.6 of their median.
-- A file with a time column refuses `--rate`, which would hide its gaps.
+- With `--rate`, it's one over that rate. Any time stamps still show the gaps, and have to advance.
 - `NA` is a missing reading too, and so is a blank line in a file without time stamps.
 - A file is refused, with its line, if a cell isn't a number, a row has the wrong number of cells or
   the time doesn't advance. Then nothing is saved, and the exit code is 1. A bad option exits with 2.

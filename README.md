@@ -34,6 +34,7 @@ a sensor, in deg/s.
 
 - `--column` picks sensors, and `--unit` takes `rad/s` or `deg/h`.
 - `--time` and `--time-unit` describe the time column. If there's none, give `--rate`.
+- Beside a time column, `--rate` says what step to expect. The stamps still show the gaps.
 - An empty or NaN cell, or a skip in the time, is a gap.
 - Check the rate and the number of gaps that are printed. Coarse or bursty time stamps make both
   wrong, and the figures with them.

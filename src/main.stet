@@ -29,7 +29,7 @@ data Options {
   unit: RateUnit = :degrees_a_second,  // what the readings are measured in
   time: Text?,                         // the column of time stamps, if its name doesn't say so
   time_unit: recording.TimeUnit?,      // what the time stamps count, if not seconds
-  rate: recording.Rate?,               // samples a second, for files without time stamps
+  rate: recording.Rate?,               // samples a second; any time stamps still show the gaps
   min_pairs: allan.MinPairs = 5,       // leave off points with fewer pairs that share no reading
 }
 

@@ -49,6 +49,29 @@ test "one step that's 41% off is a gap, and one that's 39% off isn't" with scena
   })
 }
 
+// Exactly what `points` prints for these rows.
+fn listed(rows: Str) -> CommandResult {
+  headings =
+    "sensor,tau_s,readings_per_average,deviation_deg_h,low_deg_h,high_deg_h,pairs,disjoint_pairs"
+  CommandResult { stdout: "{headings}\n{rows}\n" }
+}
+
+// A header and then rows, which are written here with spaces between them.
+fn csv_file(header: Str, rows: Str) -> Text { "{header}\n{rows.words().list().join("\n")}\n" }
+
+test "with --rate, a log that lost most of its rows is averaged only where it lost none"
+    with scenarios {
+  rows = """
+    0,-2 10,6 30,-1 60,-7 70,8 90,0 110,-9 120,0 150,9 170,0 180,7 200,-3 220,4 250,4 260,0 280,4
+    290,5 310,-4 340,-2 360,0
+    """
+  with_tool(() => {
+    write_file("a.csv", csv_file("time_ms,x", rows))
+    expect run_command("points a.csv --rate 100")
+      == listed("a,0.01,1,21699.77,13983.19,47784.33,6,6")
+  })
+}
+
 test "a point needs five disjoint pairs, unless the user says otherwise" with scenarios {
   with_tool(() => {
     expect cells("a.csv", "tau_s").is_empty()
@@ -245,12 +268,13 @@ const missing_cells = ["", "NA", "nan", "-NaN"]
 
 fn Cell.is_missing(self) -> Bool { @luck % 8 == 5 }
 
-// Four ways to say that the rows are a quarter of a second apart.
-table Timebase | heading: Str | step: F64 | options: Str {
-  seconds      | "time,"      | 0.25      | ""
-  named_unit   | "t_us,"      | 250_000.0 | ""
-  given_unit   | "tick,"      | 250.0     | "--time tick --time-unit ms"
-  given_rate   | ""           | 0.0       | "--rate 4"
+// Five ways to say that the rows are a quarter of a second apart.
+table Timebase    | heading: Str | step: F64 | options: Str {
+  seconds         | "time,"      | 0.25      | ""
+  named_unit      | "t_us,"      | 250_000.0 | ""
+  given_unit      | "tick,"      | 250.0     | "--time tick --time-unit ms"
+  given_rate      | ""           | 0.0       | "--rate 4"
+  rate_and_stamps | "time_ms,"   | 250.0     | "--rate 4"
 }
 
 // The rows that `points` should print for one sensor, and their deviations. `ticks` has an entry

@@ -8,13 +8,14 @@ const smallest_interval = 1e-100
 
 pub type Rate = F64 where 1e-100 <= it <= 1e100, "has to be a positive number of samples a second"
 
-pub table TimeUnit | seconds: F64 {
-  s                | 1.0
-  ms               | 1e-3
-  us               | 1e-6
-  ns               | 1e-9
-  min              | 60.0
-  h                | 3600.0
+// Dividing by `seconds` would round, and make a gap of a step that's exactly 40% off a given rate.
+pub table TimeUnit | seconds: F64 | per_second: F64 {
+  s                | 1.0          | 1.0
+  ms               | 1e-3         | 1e3
+  us               | 1e-6         | 1e6
+  ns               | 1e-9         | 1e9
+  min              | 60.0         | 1.0 / 60.0
+  h                | 3600.0       | 1.0 / 3600.0
 }
 
 // What the user said about the files. Whatever is left out is taken from the header.
@@ -33,8 +34,8 @@ pub data Recording { interval: F64, follows_gap: List<Bool>, columns: List<Colum
 
 pub data Invalid { reason: Text }
 
-// Where the time of each row comes from.
-type Timebase = stamps(cell: Int, unit: TimeUnit) | steady(Rate)
+// Where the time of each row comes from. A rate beside the stamps says what step to expect of them.
+type Timebase = stamps(cell: Int, unit: TimeUnit, rate: Rate?) | steady(Rate)
 
 // Which cells of a row to use.
 data Plan { timebase: Timebase, reading_cells: List<Int> }
@@ -78,9 +79,16 @@ fn assembled(timebase: Timebase, times: [F64], take columns: List<Column>) -> Re
     every is_late in result.follows_gap { not is_late }
   }
 
-  claim if succeeds and timebase is :stamps(_, _) {
+  claim if succeeds and timebase is :stamps(_, _, none) {
     times.size >= 2
       and timing.marks_the_gaps(result.follows_gap, times, timing.usual_interval(times))
+  }
+
+  // A rate hides no gap that the stamps show, and no number of them gets the file refused.
+  claim if timebase is :stamps(_, unit, some(rate)) {
+    succeeds
+      and identical(result.interval, 1.0 / rate)
+      and timing.marks_the_gaps(result.follows_gap, times, unit.per_second / rate)
   }
 
   match timebase {
@@ -88,7 +96,11 @@ fn assembled(timebase: Timebase, times: [F64], take columns: List<Column>) -> Re
       follows_gap = List.filled(columns[0].readings.size, false)
       Recording { interval: 1.0 / rate, follows_gap, columns }
     }
-    :stamps(_, unit) => stamped(times, unit, columns)
+    :stamps(_, unit, some(rate)) => {
+      follows_gap = timing.find_gaps(times, unit.per_second / rate)
+      Recording { interval: 1.0 / rate, follows_gap, columns }
+    }
+    :stamps(_, unit, none) => stamped(times, unit, columns)
   }
 }
 
@@ -125,7 +137,7 @@ fn Reader.add_row(edit self) {
   }
 
   plan = @plan else panic("the plan was just made")
-  if plan.timebase is :stamps(cell, _) {
+  if plan.timebase is :stamps(cell, _, _) {
     time = number_in(@rows, cell)
     if @times.last() is some(previous) and time <= previous {
       fail Invalid { reason: "line {@rows.line}: the time isn't later than the row before" }
@@ -163,11 +175,9 @@ fn plan_for(names: [Text], layout: Layout) -> Plan {
   }
 
   timebase: Timebase = match (time_cell, layout.rate) {
-    (some(cell), none) => :stamps(cell, layout.time_unit else unit_named_in(names[cell]))
+    (some(cell), rate) => :stamps(cell, layout.time_unit else unit_named_in(names[cell]), rate)
     (none, some(rate)) => :steady(rate)
     (none, none) => fail Invalid { reason: "there's no time column, so give --time or --rate" }
-    // A rate would hide the gaps that the time stamps show.
-    (some(_), some(_)) => fail Invalid { reason: "there's a time column, so leave out --rate" }
   }
 
   var reading_cells = List<Int>()

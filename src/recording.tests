@@ -100,6 +100,29 @@ test "without time stamps, a blank line is a missing sample" {
   expect shown(recording) == ["x [1, NaN, 2, NaN, 3]"]
 }
 
+test "a rate beside time stamps is the step to expect of them, in any unit" {
+  (unit, seconds) =
+    each(("s", 1.0), ("ms", 1e-3), ("us", 1e-6), ("ns", 1e-9), ("min", 60.0), ("h", 3600.0))
+  rows = [0.0, 2.0, 4.0, 5.3, 7.3, 7.8, 8.5].map(ticks => "{ticks / 4.0 / seconds},1")
+  recording = parse("t_{unit},x\n{rows.join("\n\n")}", Layout { rate: 4.0 })
+  expect recording.interval == 0.25
+  expect recording.follows_gap == [false, true, true, false, true, true, false]
+  expect shown(recording) == ["x [1, 1, 1, 1, 1, 1, 1]"]
+}
+
+test "a whole step that's exactly 40% off a given rate isn't a gap" {
+  (name, rate, step) =
+    each(("t_ms", 700.0, 2), ("t_ms", 600.0, 1), ("t_us", 100.0, 6000), ("t_ns", 100.0, 14_000_000))
+  expect parse("{name},x\n0,1\n{step},1", Layout { rate }).follows_gap == [false, false]
+}
+
+test "with a rate, one row is enough, and the time stamps still have to advance" {
+  layout = Layout { rate: 1.0 }
+  expect refusal("t,x\n0,1", layout) == "accepted"
+  expect refusal("t,x\n1,1\n{each(0, 1)},2", layout)
+    == "line 3: the time isn't later than the row before"
+}
+
 test "a damaged row is refused with its line" {
   expect refusal("t,x\n0,1\n\n1,oops") == "line 4: the x cell isn't a number"
   expect refusal("t,x\n0,1\n1,inf") == "line 3: the x cell isn't a number"
@@ -121,7 +144,6 @@ test "a file that can't be a recording is refused" {
   expect refusal("0,1\n1,2") == "the first line has to name the columns"
   expect refusal(each("t\n0\n1", "time;x\n0;1")) == "there's no comma-separated column of readings"
   expect refusal("x\n1") == "there's no time column, so give --time or --rate"
-  expect refusal("t,x\n0,1", Layout { rate: 1.0 }) == "there's a time column, so leave out --rate"
   expect refusal("t,x\n0,1", Layout { columns: ["y"] }) == "there's no column y, only t, x"
 }
 

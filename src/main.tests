@@ -59,6 +59,25 @@ fn listed(rows: Str) -> CommandResult {
 // A header and then rows, which are written here with spaces between them.
 fn csv_file(header: Str, rows: Str) -> Text { "{header}\n{rows.words().list().join("\n")}\n" }
 
+test "time stamps that show 11 gaps in 35 steps are refused, and 10 in 32 aren't" with scenarios {
+  rows = """
+    0,-2 1,0 2,-6 4,3 5,6 6,-5 8,-7 9,-7 10,-9 12,3 13,8 14,0 16,-8 17,-2 18,7 20,8 21,2 22,-1
+    24,-4 25,-6 26,-1 28,-3 29,-9 30,-1 32,-1 33,-3 34,-4 36,0 37,0 38,2 40,-7 41,1 42,3
+    """
+  with_tool(() => {
+    write_file("a.csv", csv_file("time,x", rows))
+    expect run_command("points a.csv") == listed("a,1,1,13632.98,10323.92,20074.94,22,11")
+
+    write_file("a.csv", csv_file("time,x", "{rows} 44,7 45,-2 46,-4"))
+    for command in ["points a.csv", "report b.csv a.csv -o out", "plot a.csv -o out"] {
+      expect run_command(command) == refused(
+        "a.csv: the time stamps show 11 gaps in 35 steps, too many to trust them, so give --rate"
+      )
+      expect read_file("out") is none
+    }
+  })
+}
+
 test "with --rate, a log that lost most of its rows is averaged only where it lost none"
     with scenarios {
   rows = """

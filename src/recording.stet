@@ -82,6 +82,7 @@ fn assembled(timebase: Timebase, times: [F64], take columns: List<Column>) -> Re
   claim if succeeds and timebase is :stamps(_, _, none) {
     times.size >= 2
       and timing.marks_the_gaps(result.follows_gap, times, timing.usual_interval(times))
+      and not is_riddled(result.follows_gap)
   }
 
   // A rate hides no gap that the stamps show, and no number of them gets the file refused.
@@ -104,10 +105,23 @@ fn assembled(timebase: Timebase, times: [F64], take columns: List<Column>) -> Re
   }
 }
 
+// Whether more than 10 of the steps are gaps, and also more than 1 in 100.
+spec fn is_riddled(follows_gap: [Bool]) -> Bool {
+  gaps = follows_gap.count(is_gap => is_gap)
+  gaps > 10 and 100 * gaps > follows_gap.size - 1
+}
+
 fn stamped(times: [F64], unit: TimeUnit, take columns: List<Column>) -> Recording {
   claim if succeeds {
     times.size >= 2
       and timing.marks_the_gaps(result.follows_gap, times, timing.usual_interval(times))
+      and not is_riddled(result.follows_gap)
+  }
+
+  // Stamps that give a usable step are refused for no other reason.
+  claim if fails and times.size >= 2 {
+    timing.usual_interval(times) * unit.seconds < 1e-100
+      or is_riddled(timing.find_gaps(times, timing.usual_interval(times)))
   }
 
   if times.size < 2 {

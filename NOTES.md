@@ -4,11 +4,6 @@
 - **Should a last line without a line ending be refused?** It's read, since CSV allows it. But a
   logger that's killed can leave `8.3` of `8.3e-04`, and that one reading can hide every figure.
   The line could be refused, or dropped with a warning.
-- **Should time stamps that don't show when each reading was taken be refused?** They're believed.
-  Whole milliseconds make false gaps from about 470 Hz up, and 833 Hz is read as 1,000 Hz. Rows that
-  are stamped in bursts get the burst's rate, and figures to match. If most rows are lost, or the
-  rate changes from 100 to 66 Hz, unequal steps are averaged together. The printed rate and gaps are
-  the only sign. Such files could be refused.
 - **Should a filter's rise be quoted when there's no white stretch after it?** It is, as it holds the
   slope. A 5 Hz filter at 1 kHz gave a random walk of 5,240 °/h/√h for a true 600, and twice the true
   bias instability. An option for the shortest averaging time would let the user leave it out.
@@ -17,7 +12,8 @@
   `--rate`, their gaps aren't seen.
 
 ## Rules that must always hold
-1. No average spans a gap in my recording.
+1. No average spans a gap in my recording. That includes any that my time stamps show, with or
+   without `--rate`.
 2. Each point tells me exactly how many pairs it used, and it used every pair there was.
 3. A point with too few pairs is left off, and no other is.
 4. A noise figure is quoted only where the curve holds its slope over a sustained stretch.
@@ -36,6 +32,8 @@
   unless they're seconds and a smaller unit, which wins.
 - The usual time step is the mean of the steps that are within a factor of 1.6 of their median.
 - With `--rate`, it's one over that rate. Any time stamps still show the gaps, and have to advance.
+- Without `--rate`, a file is refused if its stamps show more than 10 gaps that are also more than 1
+  in 100 of its steps. Missing readings don't count toward that. With `--rate`, any number may be gaps.
 - `NA` is a missing reading too, and so is a blank line in a file without time stamps.
 - A file is refused, with its line, if a cell isn't a number, a row has the wrong number of cells or
   the time doesn't advance. Then nothing is saved, and the exit code is 1. A bad option exits with 2.

@@ -36,12 +36,30 @@ a sensor, in deg/s.
 - `--time` and `--time-unit` describe the time column. If there's none, give `--rate`.
 - Beside a time column, `--rate` says what step to expect. The stamps still show the gaps.
 - An empty or NaN cell, or a skip in the time, is a gap.
-- Check the rate and the number of gaps that are printed. Coarse or bursty time stamps make both
-  wrong, and the figures with them.
 - If the logger was stopped partway through a line, remove that line. A number that's cut short is
   still read as a number.
 
 Twelve hours at 1 kHz, which is 43 million rows, takes about 9 seconds and 1.4 GB of memory.
+
+### Poor time stamps
+
+A time step is a gap if it's more than 40% off the usual one. That's one over `--rate` if you give
+it, and otherwise comes from the stamps. Without `--rate`, a file is refused if its stamps show more
+than 10 gaps, and those are also more than 1 in 100 of its steps.
+
+- **If rows were lost,** give `--rate`. Only the unbroken runs of rows are averaged.
+- **If the stamps are coarse or bursty, and no row was lost,** remove the time column and give
+  `--rate`. While the column is there, its false gaps still cut the averages short, and a stamp that
+  repeats gets the file refused. Whole milliseconds make false gaps from about 470 Hz up.
+
+Stamps can't always be judged, so check the rate and the number of gaps that are printed:
+- Bursts of about 100 rows or more, or fewer than 12 bursts, make too few gaps to be refused. The file
+  gets the rate within a burst, and wrong figures.
+- A slight change of rate, even from 100 to 66 Hz, makes no gap, so unequal steps are averaged
+  together.
+- A log that lost every other row looks like a whole one at half the rate.
+- `--rate` is believed. If it's a little off, so are the figures, and if it's far too low, a step
+  that lost a row passes for a usual one.
 
 ## Reading the results
 
@@ -64,7 +82,8 @@ Each proof stops somewhere, and what's past that is only tested.
 
 | Proved | Only tested |
 |-|-|
-| A time step is a gap exactly when it's more than 40% off the usual one. Without time stamps, no step is. | Working out the usual step, and reading the times and the readings from the file. |
+| A time step is a gap exactly when it's more than 40% off the usual one. Without time stamps, no step is. | Working out the usual step from the stamps, and reading the times and the readings from the file. |
+| Without `--rate`, stamps with too many gaps are refused. With it, no number of gaps is, and the usual step is one over the rate. | The message, and that nothing is saved. |
 | A point counts every pair that spans no gap, and no other. Its count of disjoint pairs is the most that could be chosen from those. | That each command analyzes the right column with the right options, and prints what came out. |
 | A point's deviation is made of one squared difference for each of those pairs, and nothing else. No reading from the other side of a gap has any effect on a difference. | That this difference, which is updated from one pair to the next, is that of the two averages. The factors for units, and the bands. |
 | Of the averaging lengths that are tried, one gets a point exactly when it has enough disjoint pairs. | Which lengths are tried. |

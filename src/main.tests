@@ -354,6 +354,14 @@ test "each column's points match a model, from the file to what's printed" (
     write_file("made.csv", file)
     result =
       run_command("points made.csv --unit deg/h --min-pairs {min_pairs} {timebase.options}".trim())
+
+    // A file has at most 35 steps, so any 11 gaps are more than 1 in 100.
+    lost_rows = bursts[1..].count(burst => burst.follows_lost_row)
+    if lost_rows > 10 and not timebase.options.contains("--rate") {
+      expect result.exit_code == 1 and result.stdout == "" and result.stderr.contains("11 gaps")
+      return
+    }
+
     expect result.exit_code == 0
     lines = result.stdout.lines()[1..]
     expect lines.size == expected.size

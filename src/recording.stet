@@ -131,7 +131,17 @@ fn stamped(times: [F64], unit: TimeUnit, take columns: List<Column>) -> Recordin
   step = timing.usual_interval(times)
   interval = step * unit.seconds
   if interval < smallest_interval { fail Invalid { reason: "the time steps are too small" } }
-  Recording { interval, follows_gap: timing.find_gaps(times, step), columns }
+
+  // With so many, the usual step may itself be a gap, or the pace of a burst.
+  follows_gap = timing.find_gaps(times, step)
+  (gaps, steps) = (follows_gap.count(is_gap => is_gap), times.size - 1)
+  if gaps > 10 and gaps > steps / 100 {
+    fail Invalid {
+      reason: "the time stamps show {gaps} gaps in {steps} steps, too many to trust them, so give --rate",
+    }
+  }
+
+  Recording { interval, follows_gap, columns }
 }
 
 fn Reader.accept(edit self, outcome: csv.LineResult) {

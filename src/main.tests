@@ -106,6 +106,30 @@ test "readings are converted to degrees an hour" with scenarios {
   })
 }
 
+test "each column's name gives its unit, and t (s) is the time" with scenarios {
+  rows = """
+    0,1,1,1 1,3,3,3 2,2,2,2 3,5,5,5 4,4,4,4 5,2,2,2
+    20,91,91,91 21,94,94,94 22,92,92,92 23,93,93,93 24,90,90,90 25,95,95,95
+    """
+  with_tool(() => {
+    write_file("a.csv", csv_file("t (s),gx [rad/s],gy (deg/h),grad", rows))
+    expect run_command("points a.csv") == listed("""
+      gx [rad/s],1,1,377526.6,251500.1,751771.8,10,6
+      gy (deg/h),1,1,1.830301,1.219307,3.644693,10,6
+      grad,1,1,6589.082,4389.505,13120.89,10,6
+      """)
+  })
+}
+
+test "--rate doesn't hide a pause in t (s), and --unit overrides a name" with scenarios {
+  rows = "0,1 1,3 2,2 3,5 4,4 5,2 20,91 21,94 22,92 23,93 24,90 25,95"
+  with_tool(() => {
+    write_file("a.csv", csv_file("t (s),gx [rad/s]", rows))
+    expect run_command("points a.csv --rate 1 --unit deg/h")
+      == listed("a,1,1,1.830301,1.219307,3.644693,10,6")
+  })
+}
+
 test "a sensor is named by its file, its column or both" with scenarios {
   with_tool(() => {
     expect cells("b.csv --min-pairs 1", "sensor") == ["x", "y"]

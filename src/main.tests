@@ -130,6 +130,66 @@ test "--rate doesn't hide a pause in t (s), and --unit overrides a name" with sc
   })
 }
 
+// Checks that a column with this name gets what --unit gives a plain one, with or without --unit.
+fn expect_unit(name: Str, unit: Str) {
+  rows = "0,1,1 1,3,3 2,2,2"
+  write_file("plain.csv", csv_file("time,x,y", rows))
+
+  // The file's name has no say, and nor does another column's.
+  write_file("rad.csv", csv_file("time,{name},y", rows))
+  for given in ["", "deg/s", "rad/s", "deg/h"] {
+    named = cells(
+      "rad.csv --min-pairs 1" + if given == "" { "" } else { " --unit {given}" },
+      "deviation_deg_h",
+    )
+    units = if given == "" { [unit, "deg/s"] } else { [given, given] }
+    plain = units.flat_map(
+      meant => cells("plain.csv -c x --min-pairs 1 --unit {meant}", "deviation_deg_h")
+    )
+    expect (name, named) == (name, plain)
+  }
+}
+
+test "rad means rad/s wherever no letter touches it, in any alphabet" with scenarios {
+  (before, is_apart_before) = each(
+    ("", true),
+    ("gz (", true),
+    ("gz_", true),
+    ("z1", true),
+    ("ω·", true),
+    ("g", false),
+    ("M", false),
+    ("µ", false),
+  )
+  (after, is_apart_after) =
+    each(("", true), ("/s)", true), ("_s", true), ("·s⁻¹", true), ("ius", false), ("é", false))
+  with_tool(() => {
+    for word in ["rad", "RAD"] {
+      expect_unit(
+        "{before}{word}{after}",
+        if is_apart_before and is_apart_after { "rad/s" } else { "deg/s" },
+      )
+    }
+  })
+}
+
+test "a name without rad is in deg/h if it says so, and otherwise in deg/s" with scenarios {
+  (name, unit) = each(
+    ("gy (deg/h)", "deg/h"),
+    ("gyDEG/HR", "deg/h"),
+    ("z [°/h]", "deg/h"),
+    ("z °/H", "deg/h"),
+    ("grad (deg/h)", "deg/h"),
+    ("grad (Rad/s)", "rad/s"),
+    ("deg/h from rad", "rad/s"),
+    ("gz (deg/s)", "deg/s"),
+    ("z °/s", "deg/s"),
+    ("deg_h", "deg/s"),
+    ("km/h", "deg/s"),
+  )
+  with_tool(() => expect_unit(name, unit))
+}
+
 test "a sensor is named by its file, its column or both" with scenarios {
   with_tool(() => {
     expect cells("b.csv --min-pairs 1", "sensor") == ["x", "y"]

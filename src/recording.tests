@@ -88,6 +88,22 @@ test "the time column is found by its name" {
   expect shown(parse("temp,{name}\n7,0\n5,1")) == ["temp [7, 5]"]
 }
 
+test "a small t is the time, and shows its gaps, whatever sets its unit off" {
+  (open, close) =
+    each((" ", ""), ("_", ""), ("(", ")"), ("[", "]"), (" (", ")"), (" [", "]"), (" / ", ""))
+  (unit, seconds) = each(("s", 1.0), ("ms", 1e-3), ("µs", 1e-6), ("elapsed", 1.0))
+  rate: Rate? = each(none, Rate.of(1.0 / seconds))
+  recording = parse("x,t{open}{unit}{close}\n7,0\n5,1\n6,2\n9,60", Layout { rate })
+  expect (recording.interval / seconds).is_near(1.0, 1e-12)
+  expect recording.follows_gap == [false, false, false, true]
+  expect shown(recording) == ["x [7, 5, 6, 9]"]
+}
+
+test "a temperature or a tilt isn't the time" {
+  name = each("T", "T (°C)", "T[K]", "T_die", "temp (C)", "t1 (C)", "tilt (deg)", "out (V)")
+  expect shown(parse("{name},t (s)\n7,0\n5,1")) == ["{name} [7, 5]"]
+}
+
 test "time stamps that count from 1970 still show one dropped row at 1 kHz" {
   (name, start, end) = each(("time", "1799447075.00", ""), ("time_ns", "179944707500", "000000"))
   rows = [0, 1, 2, 4, 5].map(tick => "{start}{tick}{end},1")

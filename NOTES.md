@@ -7,9 +7,6 @@
 - **Should a filter's rise be quoted when there's no white stretch after it?** It is, as it holds the
   slope. A 5 Hz filter at 1 kHz gave a random walk of 5,240 °/h/√h for a true 600, and twice the true
   bias instability. An option for the shortest averaging time would let the user leave it out.
-- **Should a column's name say what's in it?** Only the time's does. `z [rad/s]` is read as deg/s
-  without `--unit`. Time stamps under a name that isn't known, such as `t (s)`, need `--time`: with
-  `--rate`, their gaps aren't seen.
 
 ## Rules that must always hold
 1. No average spans a gap in my recording. That includes any that my time stamps show, with or
@@ -19,14 +16,15 @@
 4. A noise figure is quoted only where the curve holds its slope over a sustained stretch.
 5. The numbers are the standard ones: a sensor whose noise I know gets that noise back.
 6. My recordings are never overwritten, and a damaged one is refused and not guessed at.
+7. The same readings get the same figures, whether the column's name or `--unit` gives their unit.
 
 ## Other rules
 - "Several units" are several sensors, and not several units of measure.
 - A column of row numbers or temperatures is a sensor like any other.
 - A gap is a missing reading, or a time step that's more than 40% off the usual one. Nothing is
   filled in.
-- The time column is the first whose name has "time" or the word "seconds" in it, is `t` or starts
-  with `t_`. Time stamps are plain numbers.
+- The time column is the first whose name has "time" or the word "seconds" in it, is `t`, or starts
+  with a small `t` and then `_`, a space, `(` or `[`. Time stamps are plain numbers.
 - The time's unit is the one in its name, from nanoseconds to hours, as in `TimeUS` or
   `time (milliseconds)`. A name with no known unit means seconds. One with two needs `--time-unit`,
   unless they're seconds and a smaller unit, which wins.

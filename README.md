@@ -25,15 +25,21 @@ a recording, so you have to remove it yourself, even if `simulate` made it.
 ## Your own recordings
 
 A recording is a CSV file with a header. One column is the time in seconds, and each other column is
-a sensor, in deg/s.
+a sensor.
 
     time,x,y
     0.00,0.0121,-0.0040
     0.02,0.0087,
     0.04,0.0102,-0.0031
 
-- `--column` picks sensors, and `--unit` takes `rad/s` or `deg/h`.
-- `--time` and `--time-unit` describe the time column. If there's none, give `--rate`.
+- `--column` picks sensors.
+- Each sensor's unit goes by its column's name, in either letter case. It's rad/s if the name has
+  `rad` with no letter on either side, else deg/h if it has `deg/h` or `°/h`, and else deg/s. Nothing
+  else is recognized, so `mrad/s` and `radians` are read as deg/s, and `rad/h` as rad/s.
+- `--unit` takes `deg/s`, `rad/s` or `deg/h`, and overrides every name.
+- The time column is the first with "time" or the word "seconds" in its name, or with a small `t`
+  that's alone or starts the name before `_`, a space, `(` or `[`. `--time` and `--time-unit`
+  describe any other. If there's none, give `--rate`.
 - Beside a time column, `--rate` says what step to expect. The stamps still show the gaps.
 - An empty or NaN cell, or a skip in the time, is a gap.
 - If the logger was stopped partway through a line, remove that line. A number that's cut short is
@@ -84,7 +90,7 @@ Each proof stops somewhere, and what's past that is only tested.
 |-|-|
 | A time step is a gap exactly when it's more than 40% off the usual one. Without time stamps, no step is. | Working out the usual step from the stamps, and reading the times and the readings from the file. |
 | Without `--rate`, stamps with too many gaps are refused. With it, no number of gaps is, and the usual step is one over the rate. | The message, and that nothing is saved. |
-| A point counts every pair that spans no gap, and no other. Its count of disjoint pairs is the most that could be chosen from those. | That each command analyzes the right column with the right options, and prints what came out. |
+| A point counts every pair that spans no gap, and no other. Its count of disjoint pairs is the most that could be chosen from those. | That each command analyzes the right column with the right options and unit, and prints what came out. |
 | A point's deviation is made of one squared difference for each of those pairs, and nothing else. No reading from the other side of a gap has any effect on a difference. | That this difference, which is updated from one pair to the next, is that of the two averages. The factors for units, and the bands. |
 | Of the averaging lengths that are tried, one gets a point exactly when it has enough disjoint pairs. | Which lengths are tried. |
 | A noise figure comes only from a stretch that's long enough and holds its slope. It's the earliest such stretch, at its full length, and the value is read from that stretch's points alone. A kind of noise has no figure only if it has no such stretch. (A flat or rising one doesn't count if it starts before the white noise.) | The fit that turns those points into a value, and what's printed or drawn for it. |

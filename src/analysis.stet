@@ -1,6 +1,7 @@
 // Turns one column of a recording into everything that's reported about that sensor.
 import cli
 import math { pi }
+import unicode
 import ./allan
 import ./confidence
 import ./noise
@@ -17,6 +18,18 @@ pub table RateUnit | degrees_per_hour: F64 {
 
 pub RateUnit is cli.Cli {
   degrees_a_second as "deg/s", radians_a_second as "rad/s", degrees_an_hour as "deg/h"
+}
+
+// As in `gz (rad/s)` or `z [°/h]`. A letter of any alphabet makes `rad` part of another word, as in
+// `grad` or `µrad`.
+pub fn unit_named_in(column: Str) -> RateUnit {
+  name = column.lower_ascii()
+  characters = name.char_list()
+  if characters.split_where(c => not unicode.is_letter(c)).any(word => word == ['r', 'a', 'd']) {
+    return :radians_a_second
+  }
+
+  if name.contains("deg/h") or name.contains("°/h") { :degrees_an_hour } else { :degrees_a_second }
 }
 
 pub data Point {

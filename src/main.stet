@@ -24,13 +24,13 @@ type Command =
 type Files = List<cli.File> where it.size > 0
 
 data Options {
-  out: cli.File?,                      // save to this file instead of printing
-  columns: List<Text>,                 // a column of readings to use; without it, all are used
-  unit: RateUnit = :degrees_a_second,  // what the readings are measured in
-  time: Text?,                         // the column of time stamps, if its name doesn't say so
-  time_unit: recording.TimeUnit?,      // what the time stamps count, if not seconds
-  rate: recording.Rate?,               // samples a second; any time stamps still show the gaps
-  min_pairs: allan.MinPairs = 5,       // leave off points with fewer pairs that share no reading
+  out: cli.File?,  // save to this file instead of printing
+  columns: List<Text>,  // a column of readings to use; without it, all are used
+  unit: RateUnit?,  // the unit of all readings; without it, what a column's name says, or deg/s
+  time: Text?,  // the column of time stamps, if its name doesn't say so
+  time_unit: recording.TimeUnit?,  // what the time stamps count, if not seconds
+  rate: recording.Rate?,  // samples a second; any time stamps still show the gaps
+  min_pairs: allan.MinPairs = 5,  // leave off points with fewer pairs that share no reading
 }
 
 type Amount = F64 where 0.0 <= it <= 1e100, "has to be a number that isn't negative"
@@ -91,7 +91,8 @@ fn read_sensors(files: [cli.File], options: Options) -> List<Sensor> {
     source = read_recording(file, options)
     for column in source.columns {
       name = sensor_name(file.text(), column.name, files.size > 1, source.columns.size > 1)
-      sensors.push(analysis.analyze(name, source, column, options.unit, options.min_pairs))
+      unit = options.unit else analysis.unit_named_in(column.name)
+      sensors.push(analysis.analyze(name, source, column, unit, options.min_pairs))
     }
   }
 

@@ -232,7 +232,7 @@ fn words_of(name: Str) -> List<Text> {
 fn names_a_time(name: Str) -> Bool {
   name.lower_ascii().contains("time")
     or name == "t"
-    or name.starts_with("t_")
+    or ["t_", "t ", "t(", "t["].any(start => name.starts_with(start))
     or words_of(name).has("seconds")
 }
 

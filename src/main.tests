@@ -304,6 +304,20 @@ test "a bad recording is named, and nothing is saved" with scenarios {
   })
 }
 
+fn left_out(line: Int) -> Text {
+  "allan: a.csv: line {line} has no line ending, so it was left out\n"
+}
+
+test "a last line that's cut short is left out, with a warning" with scenarios {
+  rows = "0,8.1e-04 1,7.9e-04 2,8.4e-04 3,8.0e-04 4,8.2e-04 5,7.7e-04 6,8.3e-04 7,8.1e-04 8,7.8e-04 9,8.2e-04"
+  cut = each("10,8.3", "1")
+  with_tool(() => {
+    write_file("a.csv", csv_file("time,x", rows) + cut)
+    expect run_command("points a.csv")
+      == CommandResult { ..listed("a,1,1,0.10004,0.06505721,0.2140393,9,5"), stderr: left_out(12) }
+  })
+}
+
 test "a simulated recording can be read back" with scenarios {
   with_tool(() => {
     command = "simulate --hours 0.01 --rate 2.5"

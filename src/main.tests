@@ -318,6 +318,58 @@ test "a last line that's cut short is left out, with a warning" with scenarios {
   })
 }
 
+// Checks that `rest`, which has no line ending, changes nothing but adds a warning.
+fn expect_left_out(whole_lines: [u8], rest: [u8], is_blank: Bool) {
+  command = "report a.csv --rate 1 --min-pairs 1"
+  write_file("a.csv", whole_lines)
+  without = run_command(command)
+  warning = if is_blank { "" } else { left_out(whole_lines.count(byte => byte == '\n') + 1) }
+  write_file("a.csv", concat([whole_lines, rest]))
+  expect run_command(command) == CommandResult { ..without, stderr: warning + without.stderr }
+}
+
+test "wherever a logger is stopped, the results are those of its whole rows" with scenarios {
+  log = each(
+    "time,x,y\n0,8.1e-04,-12\n1,7.9e-04,NaN\n\n2,8.4e-04,\n3,8.0e-04,35\n",
+    "t,\"z (°/h)\"\r\n0,\"1.5\"\r\n1,25\r\n\r\n 2, 375\r\n",
+    "x\n12\n345\n \n67\n8e-1\n",
+  ).bytes
+  with_tool(() => {
+    var line_start = 0
+    for stop, byte in log {
+      rest = log[line_start..stop]
+      expect_left_out(log[..line_start], rest, rest.all(b => b is ' ' | '\r'))
+      if byte == '\n' { line_start = stop + 1 }
+    }
+  })
+}
+
+test "a last line without an ending is left out whatever it holds" (junk: List<u8>) with scenarios {
+  rest = junk.filter(byte => byte != '\n')
+  with_tool(() => expect_left_out(paused, rest, rest.all(byte => byte.is_space())))
+}
+
+test "damage before a cut line is still refused" with scenarios {
+  (row, reason) = each(("1,x", "the z cell isn't a number"), ("1,\"2", "a quote"))
+  with_tool(() => {
+    write_file("a.csv", "time,z\n0,1\n{row}\n2,\"")
+    result = run_command("points a.csv")
+    expect result.exit_code == 1 and result.stdout == ""
+    expect result.stderr.contains("a.csv: line 3: {reason}")
+  })
+}
+
+test "a byte-order mark isn't part of the first line" with scenarios {
+  with_tool(() => {
+    expected = run_command("points a.csv --min-pairs 1")
+    expect_left_out("", "\u{feff}", true)
+    for start in ["\u{feff}", "\u{feff} \n"] {
+      write_file("a.csv", start + paused)
+      expect run_command("points a.csv --min-pairs 1") == expected
+    }
+  })
+}
+
 test "a simulated recording can be read back" with scenarios {
   with_tool(() => {
     command = "simulate --hours 0.01 --rate 2.5"

@@ -1,9 +1,9 @@
 # Notes
 
 ## Open questions about the spec
-- **Should a last line without a line ending be refused?** It's read, since CSV allows it. But a
-  logger that's killed can leave `8.3` of `8.3e-04`, and that one reading can hide every figure.
-  The line could be refused, or dropped with a warning.
+- **Should a row be left out if the logger stopped after a line break in one of its quoted cells?**
+  Rule 8 says so, but only the last line is left out, and the file is then refused for its unclosed
+  quote. A stray quote that swallows all later rows looks the same, so rule 6 was put first.
 - **Should a filter's rise be quoted when there's no white stretch after it?** It is, as it holds the
   slope. A 5 Hz filter at 1 kHz gave a random walk of 5,240 °/h/√h for a true 600, and twice the true
   bias instability. An option for the shortest averaging time would let the user leave it out.
@@ -17,6 +17,7 @@
 5. The numbers are the standard ones: a sensor whose noise I know gets that noise back.
 6. My recordings are never overwritten, and a damaged one is refused and not guessed at.
 7. The same readings get the same figures, whether the column's name or `--unit` gives their unit.
+8. Wherever my logger is stopped within a row, I get the results of the whole rows before it.
 
 ## Other rules
 - "Several units" are several sensors, and not several units of measure.
@@ -35,6 +36,8 @@
 - `NA` is a missing reading too, and so is a blank line in a file without time stamps.
 - A file is refused, with its line, if a cell isn't a number, a row has the wrong number of cells or
   the time doesn't advance. Then nothing is saved, and the exit code is 1. A bad option exits with 2.
+- A line ends with LF or CR LF, so a last line that ends with only a CR is left out too. The warning
+  isn't reached if an earlier line gets the file refused.
 - Numbers over 1e100, and time steps under 1e-100 s, are refused so that nothing overflows.
 - Missing readings at the start or the end of a recording don't count as gaps.
 - Averaging lengths are round numbers of readings, about ten to a decade.

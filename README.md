@@ -42,8 +42,9 @@ a sensor.
   describe any other. If there's none, give `--rate`.
 - Beside a time column, `--rate` says what step to expect. The stamps still show the gaps.
 - An empty or NaN cell, or a skip in the time, is a gap.
-- If the logger was stopped partway through a line, remove that line. A number that's cut short is
-  still read as a number.
+- A last line with no line ending is left out, since a stopped logger may have cut it short. Unless
+  it's blank, a warning gives its number. Some editors and tools, such as `cut`, add the missing
+  ending, so remove that line if you use one.
 
 Twelve hours at 1 kHz, which is 43 million rows, takes about 9 seconds and 1.4 GB of memory.
 
@@ -103,5 +104,5 @@ The tests compare:
 - the plot with its own axes. It's read back from the SVG, and each dot, curve, band and guide has to
   be within half a pixel of its place, in its sensor's color. The labels and the table are read too.
 
-Refusing a damaged recording and choosing the best averaging time are only tested too. The program
-hasn't been tried on a real gyroscope's recording.
+Refusing a damaged recording, leaving out a cut last line and choosing the best averaging time are
+only tested too. The program hasn't been tried on a real gyroscope's recording.

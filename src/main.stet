@@ -1,6 +1,7 @@
 // The command line, and the reading of the files that it names.
 import cli
 import io
+import streams
 import system
 import ./allan
 import ./analysis { RateUnit, Sensor }
@@ -59,6 +60,23 @@ Options is cli.Cli {
 
 data Refusal { message: Text }
 
+const byte_order_mark = "\u{feff}"
+
+// A logger that's stopped can leave `8.3` of `8.3e-04`, and only the missing line ending shows it.
+fn each_whole_line(file: cli.File, handle: fn([u8]) fails recording.Invalid) {
+  var input = io.reader(file.path()), lines = streams.LineReader.new(system.no_limit)
+  while lines.next(() => input.next()) catch streams.LineTooLong(_) { panic("there's no limit") } {
+    var line = lines.line()
+    if lines.number == 1 { line = line.strip_prefix(byte_order_mark) else line }
+    if lines.line_with_ending().ends_with("\n") {
+      handle(line)
+    } else if not line.trim().is_empty() {
+      name = system.unquoted_line(file.text())
+      Log.line("allan: {name}: line {lines.number} has no line ending, so it was left out")
+    }
+  }
+}
+
 fn read_recording(file: cli.File, options: Options) -> Recording {
   var reader = recording.Reader.new(recording.Layout {
     columns: options.columns,
@@ -68,7 +86,7 @@ fn read_recording(file: cli.File, options: Options) -> Recording {
   })
 
   {
-    io.reader(file.path()).each_line(line => reader.add_line(line))
+    each_whole_line(file, line => reader.add_line(line))
     reader.finish()
   } catch recording.Invalid(e) {
     fail Refusal { message: "{file.text()}: {e.reason}" }

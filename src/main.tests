@@ -420,6 +420,48 @@ test "a report gives the gaps, and the pairs of each point" with scenarios {
   })
 }
 
+test "a rise that's over before 1 s isn't quoted as a random walk" with scenarios {
+  readings = """
+    0.0129 0.0272 0.0276 0.0197 0.0086 0.0088 -0.0015 -0.0158 -0.0137 -0.0122 -0.0066 -0.0157
+    -0.0155 -0.016 -0.0309 -0.0252 -0.0217 0.0024 0.0044 0.0029 0.0152 0.017 0.0259 0.022 0.024
+    0.034 0.0406 0.0415 0.0303 0.0344 0.0348 0.0417 0.0434 0.0539 0.0528 0.0543 0.0604 0.049 0.0445
+    0.039 0.0584 0.0569 0.0629 0.0684 0.0649 0.0488 0.0579 0.0533 0.0599 0.0463 0.0414 0.0536 0.0674
+    0.0537 0.0398 0.039 0.0459 0.047 0.0496 0.0392 0.0447 0.0554 0.0505 0.0356 0.0277 0.035 0.0173
+    0.0163 0.0062 0.0048 0.0023 0.0024 0.0174 0.0215 0.0346 0.0328 0.0277 0.0312 0.0025 0.0021
+    0.0037 -0.0087 -0.004 -0.0095 -0.034 -0.0358 -0.0452 -0.05 -0.051 -0.038 -0.0366 -0.0365 -0.0322
+    -0.05 -0.0371 -0.0475 -0.0427 -0.0535 -0.0627 -0.0661 -0.0465 -0.039 -0.0447 -0.0471 -0.0581
+    -0.0579 -0.063 -0.0552 -0.0682 -0.0709 -0.0786 -0.085 -0.077 -0.075 -0.0684 -0.0558 -0.0437
+    -0.057 -0.0511 -0.0682
+    """
+  with_tool(() => {
+    write_file("a.csv", csv_file("x", readings))
+    expect run_command("report a.csv --rate 1000") == CommandResult {
+      stdout: """
+        a: 120 readings at 1000 Hz, 0 gaps
+
+        τ (s)  deviation (°/h)  95% from     to  pairs  disjoint
+        0.001            24.01     20.79  28.42    119        60
+        0.002            28.82     24.28  35.44    117        30
+        0.003            34.23     27.85  44.43    115        20
+        0.004            38.87     30.73  52.94    113        15
+        0.005            42.46     32.73  60.45    111        12
+        0.006            45.69     34.45  67.86    109        10
+        0.008            52.08     37.77  83.84    105         7
+         0.01            58.72     41.18  102.1    101         6
+        0.012            66.47     45.25  124.7     97         5
+
+        white noise       not seen
+        bias instability  not seen
+        random walk       not seen
+
+        Averaging helps up to about 0.001 s, where the deviation is 24.0 °/h.
+        Longer averages get worse.
+
+        """,
+    }
+  })
+}
+
 test "a plot needs at least one point" with scenarios {
   with_tool(() => {
     expect run_command("plot a.csv --min-pairs 1").stdout.starts_with("<svg ")

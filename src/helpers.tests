@@ -6,12 +6,18 @@ import ./synthetic { Gyro, Noise }
 // Records a made-up gyroscope ten times a second, and analyzes that.
 pub fn simulated(noise: Noise, rows: Size, seed: Int, rows_between_gaps: Int? = none) -> Sensor {
   var gyro = Gyro.new(noise, 0.1, rows, seed)
-  analyzed("seed {seed}", List.filled_by(rows, _ => gyro.read()), rows_between_gaps)
+  analyzed("seed {seed}", List.filled_by(rows, _ => gyro.read()), 0.1, rows_between_gaps)
 }
 
 // The same behind a low-pass filter, each of whose stages remembers about `memory` readings.
-pub fn filtered(noise: Noise, rows: Size, stages: Size, memory: F64) -> Sensor {
-  var gyro = Gyro.new(noise, 0.1, rows, 1)
+pub fn filtered(
+  noise: Noise,
+  rows: Size,
+  stages: Size,
+  memory: F64,
+  interval: F64 = 0.1,
+) -> Sensor {
+  var gyro = Gyro.new(noise, interval, rows, 1)
   var readings = List.filled_by(rows, _ => gyro.read())
   for _ in 0..stages {
     var level = 0.0
@@ -21,13 +27,13 @@ pub fn filtered(noise: Noise, rows: Size, stages: Size, memory: F64) -> Sensor {
     }
   }
 
-  analyzed("filtered", readings, none)
+  analyzed("filtered", readings, interval, none)
 }
 
-fn analyzed(name: Str, take readings: List<F64>, rows_between_gaps: Int?) -> Sensor {
+fn analyzed(name: Str, take readings: List<F64>, interval: F64, rows_between_gaps: Int?) -> Sensor {
   follows_gap =
     List.filled_by(readings.size, row => rows_between_gaps is some(period) and row % period == 0)
-  source = Recording { interval: 0.1, follows_gap, columns: [] }
+  source = Recording { interval, follows_gap, columns: [] }
   analysis.analyze(name, source, Column { name: "z", readings }, :degrees_an_hour, 5)
 }
 

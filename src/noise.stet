@@ -125,6 +125,9 @@ spec fn is_read_from_its_stretch(figure: Figure, points: [Point]) -> Bool {
     )
 }
 
+// Whether its time is under 1 s when it's rounded to the report's four digits.
+spec fn is_early(point: Point) -> Bool { point.tau < 0.99995 }
+
 // The first point that a kind of noise may be read from.
 spec fn start_for(kind: Kind, found: [Figure]) -> Int {
   if kind is not :white and found.size > 0 and found[0].kind is :white {
@@ -142,6 +145,13 @@ pub fn figures(points: [Point]) -> List<Figure> {
   claim every figure in result { is_read_from_its_stretch(figure, points) }
   claim every figure in result {
     is_earliest(points, start_for(figure.kind, result), figure.stretch, figure.kind)
+  }
+
+  // Without white noise to show where a filter's rise ends, nothing is read from before 1 s.
+  claim if every figure in result { figure.kind is not :white } {
+    every figure in result {
+      every i in figure.stretch.first..figure.stretch.last + 1 { not is_early(points[i]) }
+    }
   }
 
   // Each kind has at most one figure, and it only goes without if it has no stretch.

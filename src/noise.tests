@@ -1,4 +1,5 @@
-import ./helpers { ideal, simulated }
+import ./helpers { filtered, ideal, simulated }
+import ./report
 import ./synthetic { Noise }
 
 fn kinds(points: [Point]) -> List<Kind> { figures(points).map(figure => figure.kind) }
@@ -50,6 +51,34 @@ test "a spike ends a stretch" {
 
 test "a filter's shelf before the white noise isn't bias instability" {
   expect kinds(ideal(tau => 1.0 / max(tau, 2.0).sqrt())) == [:white]
+}
+
+// At 1 kHz, from 16 Hz down to 2.5 Hz. The random walk takes over before any white stretch shows.
+test "behind a filter, the only figure is the true random walk" {
+  (stages, memory) = (each(1..=3), each(10.0, 32.0, 64.0))
+  points = filtered(Noise { white: 0.01, walk: 600.0 }, 400_000, stages, memory, 0.001).points
+  found = figures(points)
+  expect found.map(figure => figure.kind) == [:walk]
+  expect (found[0].value / 600.0).is_near(1.0, 0.15)
+}
+
+test "with no white stretch, drift is read from the first point that's printed as 1 s or more" {
+  kind = each(Kind.bias, Kind.walk)
+  (scale, first) =
+    each((1.0, 7), (0.9999999, 7), (0.99995, 7), (0.9999499, 8), (0.9996, 8), (1.0004, 7))
+  points = ideal(tau => tau.pow(kind.slope)).map(point => Point { ..point, tau: point.tau * scale })
+  expect figures(points).map(figure => (figure.kind, figure.stretch.first)) == [(kind, first)]
+
+  sensor = analysis.Sensor { name: "z", interval: scale / 10.0, readings: 200_000, gaps: 0, points }
+  printed = report.text([sensor]).lines()[3..].map(line => line.words().first()?.to_float())
+  expect printed.find_where(tau => tau is some(seconds) and seconds >= 1.0) == first
+}
+
+test "after a white stretch, drift is read however early it starts" {
+  kind = each(Kind.bias, Kind.walk)
+  points = ideal(tau => tau.pow(if tau < 1.0 { -0.5 } else { kind.slope }))
+    .map(point => Point { ..point, tau: point.tau / 100_000.0 })
+  expect kinds(points) == [:white, kind]
 }
 
 test "a stuck sensor gives no figure" { expect kinds(ideal(_ => 0.0)).is_empty() }

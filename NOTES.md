@@ -4,9 +4,6 @@
 - **Should a row be left out if the logger stopped after a line break in one of its quoted cells?**
   Rule 8 says so, but only the last line is left out, and the file is then refused for its unclosed
   quote. A stray quote that swallows all later rows looks the same, so rule 6 was put first.
-- **Should a filter's rise be quoted when there's no white stretch after it?** It is, as it holds the
-  slope. A 5 Hz filter at 1 kHz gave a random walk of 5,240 °/h/√h for a true 600, and twice the true
-  bias instability. An option for the shortest averaging time would let the user leave it out.
 
 ## Rules that must always hold
 1. No average spans a gap in my recording. That includes any that my time stamps show, with or
@@ -47,6 +44,8 @@
   gets no bias instability.
 - Each kind of noise is read from the earliest stretch that holds its slope. A flat or rising stretch
   that starts before the white noise is taken for the sensor's filter, and isn't quoted.
+- With no white stretch, flat and rising ones are sought only among the points at 1 s or later. That
+  goes by the four digits of the report's τ column, so 0.99995 s counts and 0.9996 s doesn't.
 - The bands assume the least favorable of the three kinds of noise, so they're a little wide.
 - The best averaging time is that of the point whose band has the lowest top. It says "or more"
   unless a later point's whole band is above that. A filter makes a curve start low, so it's never

@@ -80,6 +80,11 @@ Stamps can't always be judged, so check the rate and the number of gaps that are
 figure's ± only covers scatter. Where another kind of noise overlaps its stretch, it reads high: the
 first unit above gets 5.68 °/h for a true 5.
 
+A sensor's filter makes a rise or a shelf at the start of the curve. So flat and rising stretches are
+sought only from the start of the white one or, if there's none, among the points at 1 s or later. A
+slower filter can still pass for drift. Scatter in the tail can pass for white noise too, and then
+hides any drift before it.
+
 A *pair* is two neighboring averages. Pairs overlap, so a point also says how many are *disjoint*,
 sharing no reading. It's left off if that's under 5, or under `--min-pairs`.
 
@@ -94,7 +99,7 @@ Each proof stops somewhere, and what's past that is only tested.
 | A point counts every pair that spans no gap, and no other. Its count of disjoint pairs is the most that could be chosen from those. | That each command analyzes the right column with the right options and unit, and prints what came out. |
 | A point's deviation is made of one squared difference for each of those pairs, and nothing else. No reading from the other side of a gap has any effect on a difference. | That this difference, which is updated from one pair to the next, is that of the two averages. The factors for units, and the bands. |
 | Of the averaging lengths that are tried, one gets a point exactly when it has enough disjoint pairs. | Which lengths are tried. |
-| A noise figure comes only from a stretch that's long enough and holds its slope. It's the earliest such stretch, at its full length, and the value is read from that stretch's points alone. A kind of noise has no figure only if it has no such stretch. (A flat or rising one doesn't count if it starts before the white noise.) | The fit that turns those points into a value, and what's printed or drawn for it. |
+| A noise figure comes only from a stretch that's long enough and holds its slope. It's the earliest such stretch, at its full length, and the value is read from that stretch's points alone. A kind of noise has no figure only if it has no such stretch. (A flat or rising one doesn't count if it starts before the white noise or, where there's none, before 1 s.) | The fit that turns those points into a value, and what's printed or drawn for it. |
 | A file is only changed by a save. If the name was free, the save is of the kind that fails when it has been taken since. If a file has the name, it first has to pass as replaceable. `/dev/stdout`, `/dev/fd/1` and `/dev/stderr` are written without a check. | Telling a result from a recording, which goes by how the file starts and whether it's open for writing, and checking again when the output is ready. Where a file or a link already had the name, a recording that takes its place between that last check and the end of the save would still be replaced. |
 
 The tests compare:

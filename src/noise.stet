@@ -129,12 +129,16 @@ spec fn is_read_from_its_stretch(figure: Figure, points: [Point]) -> Bool {
 spec fn is_early(point: Point) -> Bool { point.tau < 0.99995 }
 
 // The first point that a kind of noise may be read from.
-spec fn start_for(kind: Kind, found: [Figure]) -> Int {
-  if kind is not :white and found.size > 0 and found[0].kind is :white {
-    found[0].stretch.first
-  } else {
-    0
-  }
+spec fn start_for(kind: Kind, found: [Figure], points: [Point]) -> Int {
+  if kind is :white { return 0 }
+  if found.size > 0 and found[0].kind is :white { return found[0].stretch.first }
+  (points.find_last_where(point => is_early(point)) else -1) + 1
+}
+
+// A rate from time stamps is seldom exact, so any time that the report prints as 1 s counts.
+fn start_at_one_second(points: [Point]) -> Size {
+  last_early = points.find_last_where(point => point.tau < 0.99995) else return 0
+  last_early + 1
 }
 
 pub fn figures(points: [Point]) -> List<Figure> {
@@ -144,7 +148,7 @@ pub fn figures(points: [Point]) -> List<Figure> {
 
   claim every figure in result { is_read_from_its_stretch(figure, points) }
   claim every figure in result {
-    is_earliest(points, start_for(figure.kind, result), figure.stretch, figure.kind)
+    is_earliest(points, start_for(figure.kind, result, points), figure.stretch, figure.kind)
   }
 
   // Without white noise to show where a filter's rise ends, nothing is read from before 1 s.
@@ -158,16 +162,19 @@ pub fn figures(points: [Point]) -> List<Figure> {
   claim every i in 1..result.size { Int(result[i - 1].kind) < Int(result[i].kind) }
   claim every kind: Kind {
     (any figure in result { figure.kind == kind })
-      or none_begins(points, start_for(kind, result), points.size, kind)
+      or none_begins(points, start_for(kind, result, points), points.size, kind)
   }
 
-  var found = List<Figure>(), start = 0
-  for kind in Kind.all {
-    stretch = find_stretch(points, start, kind) else continue
-    found.push(read_figure(points[stretch.first..stretch.last + 1], stretch, kind))
+  // A rise or a shelf before the white noise comes from the sensor's filter, and isn't drift. With
+  // no white noise to go by, the filter is taken to have settled by 1 s.
+  white = find_stretch(points, 0, :white)
+  settled = white?.first else start_at_one_second(points)
 
-    // A rise or a shelf before the white noise comes from the sensor's filter, and isn't drift.
-    if kind is :white { start = stretch.first }
+  var found = List<Figure>()
+  for kind in Kind.all {
+    earliest = if kind is :white { white } else { find_stretch(points, settled, kind) }
+    stretch = earliest else continue
+    found.push(read_figure(points[stretch.first..stretch.last + 1], stretch, kind))
   }
 
   found

@@ -8,6 +8,11 @@ fn quotes(points: [Point]) -> List<Text> {
   figures(points).map(figure => "{figure.value.to_fixed(3)} {figure.kind.unit}")
 }
 
+// The same curve, with each time multiplied by `scale`.
+fn slowed(points: [Point], scale: F64) -> List<Point> {
+  points.map(point => Point { ..point, tau: point.tau * scale })
+}
+
 test "a straight line gives its textbook figure, and no other" {
   expect quotes(ideal(tau => 0.2 / (tau / 3600.0).sqrt())) == ["0.200 °/√h"]
   expect quotes(ideal(_ => 0.664 * 5.0)) == ["5.000 °/h"]
@@ -39,14 +44,14 @@ test "a slope has to last for a factor of 5, and a flat stretch for a factor of 
   falling = ideal(tau => 1.0 / tau.sqrt())
   expect kinds(falling[..4]).is_empty() and kinds(falling[..5]) == [:white]
 
-  flat = ideal(_ => 1.0)
+  flat = slowed(ideal(_ => 1.0), 10.0)
   expect kinds(flat[..7]).is_empty() and kinds(flat[..8]) == [:bias]
   expect kinds([]).is_empty()
 }
 
 test "a spike ends a stretch" {
-  points = ideal(tau => if tau == 10.0 { 2.0 } else { 1.0 })
-  expect points[figures(points)[0].stretch.last].tau == 8.0
+  points = ideal(tau => if tau == 100.0 { 2.0 } else { 1.0 })
+  expect points[figures(points)[0].stretch.last].tau == 80.0
 }
 
 test "a filter's shelf before the white noise isn't bias instability" {
@@ -66,7 +71,7 @@ test "with no white stretch, drift is read from the first point that's printed a
   kind = each(Kind.bias, Kind.walk)
   (scale, first) =
     each((1.0, 7), (0.9999999, 7), (0.99995, 7), (0.9999499, 8), (0.9996, 8), (1.0004, 7))
-  points = ideal(tau => tau.pow(kind.slope)).map(point => Point { ..point, tau: point.tau * scale })
+  points = slowed(ideal(tau => tau.pow(kind.slope)), scale)
   expect figures(points).map(figure => (figure.kind, figure.stretch.first)) == [(kind, first)]
 
   sensor = analysis.Sensor { name: "z", interval: scale / 10.0, readings: 200_000, gaps: 0, points }
@@ -77,8 +82,7 @@ test "with no white stretch, drift is read from the first point that's printed a
 test "after a white stretch, drift is read however early it starts" {
   kind = each(Kind.bias, Kind.walk)
   points = ideal(tau => tau.pow(if tau < 1.0 { -0.5 } else { kind.slope }))
-    .map(point => Point { ..point, tau: point.tau / 100_000.0 })
-  expect kinds(points) == [:white, kind]
+  expect kinds(slowed(points, 1e-5)) == [:white, kind]
 }
 
 test "a stuck sensor gives no figure" { expect kinds(ideal(_ => 0.0)).is_empty() }
@@ -95,10 +99,11 @@ test "a sensor with all three kinds of noise gets each one back" {
   }
 }
 
-// In how many of 300 short recordings a kind of noise is quoted.
-fn times_quoted(kind: Kind, noise: Noise) -> Int {
+// In how many of 300 short recordings a kind of noise is quoted, if they took `scale` times as
+// long.
+fn times_quoted(kind: Kind, noise: Noise, scale: F64 = 1.0) -> Int {
   List
-    .filled_by(300, seed => kinds(simulated(noise, 10_000, seed).points))
+    .filled_by(300, seed => kinds(slowed(simulated(noise, 10_000, seed).points, scale)))
     .count(found => found.has(kind))
 }
 
@@ -109,7 +114,9 @@ test "one kind of noise is always found, and never taken for another" {
     (Kind.walk, Noise { walk: 1.0 }),
   )
   for kind in Kind.all {
-    expect times_quoted(kind, noise) == if kind == present { 300 } else { 0 }
+    // At one reading a second, no point is too early to count.
+    expect times_quoted(kind, noise, 10.0) == if kind == present { 300 } else { 0 }
+    if kind != present { expect times_quoted(kind, noise) == 0 }
   }
 }
 

@@ -6,6 +6,11 @@ set -eu
 printf '\357\273\277time,z\r\n0,1\r\n1,3\r\n2,1\r\n' > gyro.csv
 "$PROGRAM" points gyro.csv --unit deg/h --min-pairs 1 | grep -q '^gyro,1,1,1.414214,'
 
+# A pipe has no size to go by, and its cut last line is left out too.
+{ cat gyro.csv; printf '3,8.3'; } | "$PROGRAM" points /dev/stdin --unit deg/h --min-pairs 1 > cut 2> err
+grep -q '1.414214' cut
+grep -q 'line 5 has no line ending' err
+
 # A link to a recording is that recording.
 cp gyro.csv before
 ln -s gyro.csv link

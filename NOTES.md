@@ -22,14 +22,16 @@
 - A gap is a missing reading, or a time step that's more than 40% off the usual one. Nothing is
   filled in.
 - The time column is the first whose name has "time" or the word "seconds" in it, is `t`, or starts
-  with a small `t` and then `_`, a space, `(` or `[`. Time stamps are plain numbers.
+  with a small `t` and then `_`, a space, `(` or `[`. So `t (°C)` before `time` needs `--time time`.
+  Time stamps are plain numbers.
+- A letter of any alphabet beside `rad` makes it another word, so `µrad/s` is read as deg/s.
 - The time's unit is the one in its name, from nanoseconds to hours, as in `TimeUS` or
   `time (milliseconds)`. A name with no known unit means seconds. One with two needs `--time-unit`,
   unless they're seconds and a smaller unit, which wins.
 - The usual time step is the mean of the steps that are within a factor of 1.6 of their median.
 - With `--rate`, it's one over that rate. Any time stamps still show the gaps, and have to advance.
 - Without `--rate`, a file is refused if its stamps show more than 10 gaps that are also more than 1
-  in 100 of its steps. Missing readings don't count toward that. With `--rate`, any number may be gaps.
+  in 100 of its steps. Missing readings don't count toward that. With `--rate`, there's no limit.
 - `NA` is a missing reading too, and so is a blank line in a file without time stamps.
 - A file is refused, with its line, if a cell isn't a number, a row has the wrong number of cells or
   the time doesn't advance. Then nothing is saved, and the exit code is 1. A bad option exits with 2.

@@ -34,8 +34,8 @@ a sensor.
 
 - `--column` picks sensors.
 - Each sensor's unit goes by its column's name, in either letter case. It's rad/s if the name has
-  `rad` with no letter on either side, else deg/h if it has `deg/h` or `°/h`, and else deg/s. Nothing
-  else is recognized, so `mrad/s` and `radians` are read as deg/s, and `rad/h` as rad/s.
+  `rad` with no letter on either side, else deg/h if it has `deg/h` or `°/h`, and else deg/s.
+  Nothing else is recognized, so `mrad/s` and `radians` are read as deg/s, and `rad/h` as rad/s.
 - `--unit` takes `deg/s`, `rad/s` or `deg/h`, and overrides every name.
 - The time column is the first with "time" or the word "seconds" in its name, or with a small `t`
   that's alone or starts the name before `_`, a space, `(` or `[`. `--time` and `--time-unit`
@@ -60,10 +60,10 @@ than 10 gaps, and those are also more than 1 in 100 of its steps.
   repeats gets the file refused. Whole milliseconds make false gaps from about 470 Hz up.
 
 Stamps can't always be judged, so check the rate and the number of gaps that are printed:
-- Bursts of about 100 rows or more, or fewer than 12 bursts, make too few gaps to be refused. The file
+- Bursts of 100 rows or more, or fewer than 12 bursts, make too few gaps to be refused. The file
   gets the rate within a burst, and wrong figures.
-- A slight change of rate, even from 100 to 66 Hz, makes no gap, so unequal steps are averaged
-  together.
+- A slight change of rate, even from 100 to 66 Hz, may make no gap. Unequal steps are then
+  averaged together.
 - A log that lost every other row looks like a whole one at half the rate.
 - `--rate` is believed. If it's a little off, so are the figures, and if it's far too low, a step
   that lost a row passes for a usual one.
@@ -95,7 +95,7 @@ Each proof stops somewhere, and what's past that is only tested.
 | Proved | Only tested |
 |-|-|
 | A time step is a gap exactly when it's more than 40% off the usual one. Without time stamps, no step is. | Working out the usual step from the stamps, and reading the times and the readings from the file. |
-| Without `--rate`, stamps with too many gaps are refused. With it, no number of gaps is, and the usual step is one over the rate. | The message, and that nothing is saved. |
+| Without `--rate`, stamps with too many gaps are refused. With it, no number of gaps is, and the usual step is one over the rate. | Putting that step in the stamps' unit, the message, and that nothing is saved. |
 | A point counts every pair that spans no gap, and no other. Its count of disjoint pairs is the most that could be chosen from those. | That each command analyzes the right column with the right options and unit, and prints what came out. |
 | A point's deviation is made of one squared difference for each of those pairs, and nothing else. No reading from the other side of a gap has any effect on a difference. | That this difference, which is updated from one pair to the next, is that of the two averages. The factors for units, and the bands. |
 | Of the averaging lengths that are tried, one gets a point exactly when it has enough disjoint pairs. | Which lengths are tried. |

@@ -513,11 +513,7 @@ fn expected_points(name: Str, ticks: [Int?], min_pairs: Int) -> List<(Text, F64)
   points
 }
 
-test "each column's points match a model, from the file to what's printed" (
-  bursts: Bursts,
-  timebase: Timebase,
-  needs_two: Bool,
-) with scenarios {
+fn expect_modeled_points(bursts: Bursts, timebase: Timebase, needs_two: Bool) {
   var file = "{timebase.heading}x,y\n", ticks: [List<Int?>; 2] = [[], []]
   for burst in bursts {
     if burst.follows_lost_row {
@@ -564,6 +560,20 @@ test "each column's points match a model, from the file to what's printed" (
         and (number - deviation).abs() <= 1e-6 * deviation
     }
   })
+}
+
+test "each column's points match a model, from the file to what's printed" (
+  bursts: Bursts,
+  timebase: Timebase,
+  needs_two: Bool,
+) with scenarios {
+  expect_modeled_points(bursts, timebase, needs_two)
+}
+
+test "they match it with 10 or 11 lost rows too, which are seldom drawn" with scenarios {
+  rows = [1, 5, 2].map(reading => [Cell { reading: i8(reading), luck: 0 }; 2])
+  burst = Burst { follows_lost_row: true, rows: [rows[0], rows[1], rows[2]] }
+  expect_modeled_points(List.filled(each(11, 12), burst), each(Timebase.all), false)
 }
 
 test "each of simulate's noises comes back from the report" with scenarios {

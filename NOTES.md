@@ -1,9 +1,9 @@
 # Notes
 
 ## Open questions about the spec
-- **Should a row be left out if the logger stopped after a line break in one of its quoted cells?**
-  Rule 8 says so, but only the last line is left out, and the file is then refused for its unclosed
-  quote. A stray quote that swallows all later rows looks the same, so rule 6 was put first.
+- **Should a sensor fail if it's stuck for only part of its recording?** Rule 9 says that a stuck
+  sensor never passes, but the ticket goes by the report's "The readings never change", which takes
+  the whole recording. One that dies partway has a lower curve, and is judged by that, so it can pass.
 
 ## Rules that must always hold
 1. No average spans a gap in my recording. That includes any that my time stamps show, with or
@@ -14,7 +14,12 @@
 5. The numbers are the standard ones: a sensor whose noise I know gets that noise back.
 6. My recordings are never overwritten, and a damaged one is refused and not guessed at.
 7. The same readings get the same figures, whether the column's name or `--unit` gives their unit.
-8. Wherever my logger is stopped within a row, I get the results of the whole rows before it.
+8. Wherever my logger is stopped within a row, I get the results of the whole rows before it. But a
+   file that's cut after a line break inside a quoted cell is refused, under rule 6.
+9. A sensor passes only where its own curve shows that it's within my limit. Missing evidence or a
+   stuck sensor never passes, and exit code 0 means that every verdict is a pass.
+10. Limits change no point, figure or ceiling, and raising one never makes a verdict worse.
+11. The list, the report and the plot agree on every figure, ceiling and verdict.
 
 ## Other rules
 - "Several units" are several sensors, and not several units of measure.
@@ -48,16 +53,30 @@
   that starts before the white noise is taken for the sensor's filter, and isn't quoted.
 - With no white stretch, flat and rising ones are sought only among the points at 1 s or later. That
   goes by the four digits of the report's τ column, so 0.99995 s counts and 0.9996 s doesn't.
+- A kind of noise with no figure gets a ceiling: the lowest value read from a line of its slope
+  through the top of one point's band. The points that count are those where drift is sought, for
+  white noise too, less any with a deviation of zero. With none left, there's no ceiling.
+- A ceiling gets no guide, and never looks like a figure. It's rounded to the nearest, as a figure is.
+- Each limit gives each sensor the first verdict that applies, by unrounded numbers: `fail` if the
+  report says that its readings never change, `fail` if the bottom of the figure's scatter is above
+  the limit, `pass` if the top of it or the ceiling is at or under the limit, and else `unsure`.
+  So a stuck sensor that has no points is `unsure`.
+- The exit code is 3 if any verdict is `fail`, else 4 if any is `unsure`, and the whole output is
+  still printed or saved. A refusal or a bad option still exits with 1 or 2, and gives no verdicts.
+- A limit has to be a finite number above zero, and `points` takes none. If one is given twice, the
+  last counts.
 - The bands assume the least favorable of the three kinds of noise, so they're a little wide.
 - The best averaging time is that of the point whose band has the lowest top. It says "or more"
   unless a later point's whole band is above that. A filter makes a curve start low, so it's never
   before the white noise, and if some bands are wholly below an earlier one, it's one of those.
 - A deviation of zero is listed but not drawn. `plot` fails if there's no point to draw.
-- A label that has no room on the plot is left off. The table below still has its value.
+- A figure's label that has no room on the plot is left off. The table below still has its value.
+- A limit is a gray, dotted line where it crosses the plot, and doesn't move the axes. Its label is
+  never left off, and covers curves if it has to. The table has every limit and verdict.
 - A sensor is named by its file, by its column, or by both where it takes both to tell them apart.
   The plot's table has each name in full, on as many lines as it takes.
-- `--out` replaces only an empty file or an earlier result of `plot`, `report` or `points`. A file
-  that a program has open for writing is refused too, where the system can tell: on Linux, for the
-  user's own file on a local disk.
+- `--out` replaces only an empty file or an earlier result of `plot`, `report`, `points` or
+  `figures`. A file that a program has open for writing is refused too, where the system can tell:
+  on Linux, for the user's own file on a local disk.
 - Rule 6 has one exception, which the owner accepts: a recording that takes the place of such a file
   between the last check and the end of the save is replaced.

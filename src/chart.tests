@@ -306,13 +306,13 @@ test "each row of the table has a line in its sensor's color, and is on the page
   expect free_from < picture.elements[0].number("height")
 }
 
-test "the table has each figure and its stretch under its own heading" {
+test "the table has each figure and its stretch, or a ceiling, under its own heading" {
   var walking = Sensor { ..stepped(), name: "walking", gaps: 2 }
   walking.points.retain(point => 200.0 <= point.tau <= 1600.0)
   picture = Picture(svg([stepped(), walking]))
   (heading, for_stepped, for_walking) = each(
-    ("white noise", "0.500 °/√h | 0.4 to 5 s, ±23%", "not seen | "),
-    ("bias instability", "5.00 °/h | 6.4 to 100 s, ±23%", "not seen | "),
+    ("white noise", "0.500 °/√h | 0.4 to 5 s, ±23%", "not seen | (at most 12.0 °/√h)"),
+    ("bias instability", "5.00 °/h | 6.4 to 100 s, ±23%", "not seen | (at most 76.9 °/h)"),
     ("random walk", "300 °/h/√h | 125 to 2000 s, ±23%", "300 °/h/√h | 200 to 1600 s, ±23%"),
     ("best averaging time", "6.4 s | down to 3.32 °/h", "200 s | down to 40.8 °/h"),
   )

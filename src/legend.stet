@@ -59,13 +59,13 @@ fn legend_row(sensor: Sensor, color: Str, y: F64) -> Html {
 fn findings(sensor: Sensor) -> List<Cell> {
   best = sensor.best_point() else return [Cell { main: "too few pairs for any point" }]
   if sensor.is_stuck() { return [Cell { main: "the readings never change" }] }
-  figures = noise.figures(sensor.points)
-  var cells = noise.Kind.all.map(kind => match figures.first_where(figure => figure.kind == kind) {
-    some(figure) => Cell {
+  var cells = noise.Kind.all.map(kind => match noise.evidence(sensor.points, kind) {
+    :figure(figure) => Cell {
       main: report.quote(figure),
       detail: "{report.stretch_times(sensor, figure)}, {scatter(figure)}",
     }
-    none => Cell { main: "not seen" }
+    :ceiling(ceiling) => Cell { main: "not seen", detail: report.at_most(ceiling, kind) }
+    :missing => Cell { main: "not seen" }
   })
 
   outlook = if sensor.rises_after(best) { "" } else { " or more" }

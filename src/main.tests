@@ -409,9 +409,9 @@ test "a report gives the gaps, and the pairs of each point" with scenarios {
       τ (s)  deviation (°/h)  95% from     to  pairs  disjoint
           1            1.414    0.8929  3.333      7         4
 
-      white noise       not seen
-      bias instability  not seen
-      random walk       not seen
+      white noise       not seen  (at most 0.0555 °/√h)
+      bias instability  not seen  (at most 5.02 °/h)
+      random walk       not seen  (at most 346 °/h/√h)
 
       Averaging helps up to about 1 s, where the deviation is 1.41 °/h.
       The curve doesn't turn up within this recording.

@@ -18,6 +18,9 @@ pub data Stretch { first: Size, last: Size } where first < last
 // `low` and `high` are read in the same way as `value`, from the edges of the curve's band.
 pub data Figure { kind: Kind, stretch: Stretch, value: F64, low: F64, high: F64 }
 
+// What a curve shows of one kind of noise. A ceiling is in the same unit as a figure.
+pub type Evidence = figure(Figure) | ceiling(F64) | missing
+
 // The slope between two points on logarithmic axes.
 fn slope(from: Point, to: Point) -> F64 {
   (to.deviation / from.deviation).ln() / (F64(to.length) / F64(from.length)).ln()
@@ -178,6 +181,25 @@ pub fn figures(points: [Point]) -> List<Figure> {
   }
 
   found
+}
+
+pub fn evidence(points: [Point], kind: Kind) -> Evidence {
+  found = figures(points)
+  if found.first_where(figure => figure.kind == kind) is some(figure) { return :figure(figure) }
+
+  // A filter makes the start of a curve low, so a ceiling is read only where drift is sought.
+  white = found.first_where(figure => figure.kind is :white)
+  settled = white?.stretch.first else start_at_one_second(points)
+  lowest = ceiling(points[settled..], kind) else return :missing
+  :ceiling(lowest)
+}
+
+// Other noise can only add to a curve, so this kind's line has to pass under the top of every band.
+fn ceiling(points: [Point], kind: Kind) -> F64? {
+  points
+    .filter(point => point.deviation > 0.0)
+    .map(point => point.high * (kind.read_at / point.tau).pow(kind.slope) * kind.scale)
+    .min()
 }
 
 fn read_figure(inside: [Point], stretch: Stretch, kind: Kind) -> Figure {

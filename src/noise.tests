@@ -152,3 +152,66 @@ test "a well-measured point counts for more than a poorly measured one" {
   points[5] = Point { ..points[5], deviation: 1.05, degrees_of_freedom: 1e6 }
   expect figures(points)[0].guide_at(1.0).is_near(1.05, 1e-4)
 }
+
+fn ceiling_of(points: [Point], kind: Kind) -> F64? {
+  :ceiling(value) = evidence(points, kind) else return none
+  value
+}
+
+fn has_ceiling(points: [Point], kind: Kind, expected: F64) -> Bool {
+  ceiling_of(points, kind) is some(value) and (value / expected).is_near(1.0, 1e-9)
+}
+
+// The bands' tops are 2 °/h at 1 s and 20,000 °/h at 10,000 s, or the other way around.
+test "a ceiling is the lowest textbook line through the top of a band" {
+  rising = ideal(tau => tau).map(point => Point { ..point, high: 2.0 * point.deviation })
+  expect has_ceiling(rising, :white, 2.0 / 60.0)
+  expect has_ceiling(rising, :bias, 2.0 / 0.664)
+  expect has_ceiling(rising, :walk, 2.0 * (3.0 * 3600.0).sqrt())
+
+  falling = ideal(tau => 1e4 / tau).map(point => Point { ..point, high: 2.0 * point.deviation })
+  expect has_ceiling(falling, :white, 2.0 * (1e4 / 3600.0).sqrt())
+  expect has_ceiling(falling, :bias, 2.0 / 0.664)
+  expect has_ceiling(falling, :walk, 2.0 * (3.0 * 3600.0 / 1e4).sqrt())
+}
+
+test "a kind of noise that has a figure gets that, and no ceiling" {
+  kind = each(Kind.all)
+  points = ideal(tau => tau.pow(kind.slope))
+  expect evidence(points, kind) == :figure(figures(points)[0])
+}
+
+test "with no white stretch, a ceiling is read from the first point that's printed as 1 s or more" {
+  (scale, lowest) = each((1.0, 1.0), (0.99995, 1.0), (0.9999499, 1.2), (1.0004, 1.0))
+  expect has_ceiling(slowed(ideal(tau => tau), scale), :bias, lowest / 0.664)
+}
+
+// The filter's rise ends at 10 s, or at 1 ms once the curve is sped up.
+test "a ceiling is read from the start of the white stretch, whether that's before 1 s or after" {
+  points = ideal(tau => if tau < 10.0 { 1e-6 * tau } else { 1.0 / tau.sqrt() })
+  expect has_ceiling(slowed(points, each(1.0, 1e-4, 1e-6)), :bias, 0.01 / 0.664)
+}
+
+test "a deviation of zero sets no ceiling" {
+  expect has_ceiling(ideal(tau => if tau == 1.0 { 0.0 } else { tau }), :bias, 1.2 / 0.664)
+}
+
+test "with no point left, there's no ceiling" {
+  for points in [List<Point>(), ideal(_ => 0.0), ideal(tau => tau)[..7].map(point => point)] {
+    expect evidence(points, each(Kind.all)) is :missing
+  }
+}
+
+// Each is hidden by another kind of noise, but only just.
+test "scatter puts a ceiling under the true noise in at most 5% of recordings" {
+  (kind, truth, noise) = each(
+    (Kind.white, 1.0, Noise { white: 1.0, walk: 12_000.0 }),
+    (Kind.bias, 20.0, Noise { white: 1.0, bias: 20.0 }),
+    (Kind.walk, 150.0, Noise { white: 1.0, walk: 150.0 }),
+  )
+  ceilings = List
+    .filled_by(200, seed => ceiling_of(simulated(noise, 10_000, seed).points, kind))
+    .filter_map(value => value)
+  expect ceilings.size >= 150 and ceilings.count(value => value < truth) <= 10
+  expect ceilings.count(value => value < 3.0 * truth) > ceilings.size / 2
+}

@@ -98,20 +98,18 @@ fn points_table(sensor: Sensor) -> Text {
 }
 
 fn figures_table(sensor: Sensor) -> Text {
-  figures = noise.figures(sensor.points)
   var rows = List<List<Text>>()
   for kind in Kind.all {
-    figure = figures.first_where(found => found.kind == kind) else {
-      rows.push([kind.title, "not seen"])
-      continue
-    }
-
-    rows.push([
-      kind.title,
-      quote(figure),
-      "(scatter {measured(figure.low, 3)} to {measured(figure.high, 3)})",
-      "from τ = {stretch_times(sensor, figure)}",
-    ])
+    rows.push(match noise.evidence(sensor.points, kind) {
+      :figure(figure) => [
+        kind.title,
+        quote(figure),
+        "(scatter {measured(figure.low, 3)} to {measured(figure.high, 3)})",
+        "from τ = {stretch_times(sensor, figure)}",
+      ]
+      :ceiling(ceiling) => [kind.title, "not seen", at_most(ceiling, kind)]
+      :missing => [kind.title, "not seen"]
+    })
   }
 
   unicode.format_table(rows, [])
@@ -119,6 +117,9 @@ fn figures_table(sensor: Sensor) -> Text {
 
 // As in "5.12 °/h".
 pub fn quote(figure: Figure) -> Text { "{measured(figure.value, 3)} {figure.kind.unit}" }
+
+// As in "(at most 2.54 °/h)".
+pub fn at_most(ceiling: F64, kind: Kind) -> Text { "(at most {measured(ceiling, 3)} {kind.unit})" }
 
 // As in "2 to 40 s".
 pub fn stretch_times(sensor: Sensor, figure: Figure) -> Text {

@@ -5,7 +5,8 @@ test "white noise alone never stops gaining from averaging" {
   report = text([simulated(Noise { white: 0.5 }, 100_000, 1)])
   expect report.starts_with("seed 1: 100,000 readings at 10 Hz, 0 gaps\n")
   expect report.contains("white noise       0.50")
-  expect report.contains("bias instability  not seen\nrandom walk       not seen\n")
+  expect report.contains("\nbias instability  not seen    (at most ")
+  expect report.contains(" °/h)\nrandom walk       not seen    (at most ")
   expect report.ends_with("The curve doesn't turn up within this recording.\n")
 }
 

@@ -17,10 +17,11 @@ claim never uses files except [files.read, output.save]
 
 // Shows how long averaging helps a motionless gyroscope, and what kinds of noise it has.
 type Command =
-  | plot(files: Files, Options)    // draw the sensors' curves and noise figures as SVG
-  | report(files: Files, Options)  // print each sensor's points and noise figures
-  | points(files: Files, Options)  // list the points of each curve as CSV
-  | simulate(Simulation)           // make up a recording with known noise, in deg/s
+  | plot(files: Files, Options)     // draw the sensors' curves and noise figures as SVG
+  | report(files: Files, Options)   // print each sensor's points and noise figures
+  | points(files: Files, Options)   // list the points of each curve as CSV
+  | figures(files: Files, Options)  // list each sensor's noise figures and ceilings as CSV
+  | simulate(Simulation)            // make up a recording with known noise, in deg/s
 
 type Files = List<cli.File> where it.size > 0
 
@@ -137,6 +138,7 @@ fn run(command: Command) {
     :plot(files, options) => write(chart.svg(read_sensors(files, options)), options)
     :report(files, options) => write(report.text(read_sensors(files, options)), options)
     :points(files, options) => write(report.points_csv(read_sensors(files, options)), options)
+    :figures(files, options) => write(report.figures_csv(read_sensors(files, options)), options)
     :simulate(settings) => write_simulation(settings)
   }
 }

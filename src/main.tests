@@ -1,6 +1,7 @@
 // These tests run the real main on a simulated machine.
 import sim
 import server/scenarios { CommandResult, check_all_or_nothing, read_file, run_command, write_file }
+import ./samples
 
 // Its readings alternate, and jump by 100 during a pause.
 const paused = "time,z\n0,1\n1,3\n2,1\n3,3\n60,101\n61,103\n62,101\n63,103\n64,101\n"
@@ -69,7 +70,12 @@ test "time stamps that show 11 gaps in 35 steps are refused, and 10 in 32 aren't
     expect run_command("points a.csv") == listed("a,1,1,13632.98,10323.92,20074.94,22,11")
 
     write_file("a.csv", csv_file("time,x", "{rows} 44,7 45,-2 46,-4"))
-    for command in ["points a.csv", "report b.csv a.csv -o out", "plot a.csv -o out"] {
+    for command in [
+      "points a.csv",
+      "report b.csv a.csv -o out",
+      "plot a.csv -o out",
+      "figures a.csv",
+    ] {
       expect run_command(command) == refused(
         "a.csv: the time stamps show 11 gaps in 35 steps, too many to trust them, so give --rate"
       )
@@ -219,6 +225,7 @@ const commands = [
   "report b.csv --min-pairs 1",
   "report b.csv",
   "points b.csv",
+  "figures b.csv",
   "simulate --hours 0.001",
 ]
 
@@ -230,6 +237,7 @@ test "a recording that isn't read isn't overwritten either" with scenarios {
     "time;z\n0;1,5\n",
     "unit 7: 2 readings at 1 Hz, 0 gaps\n\ntime,z\n0,1\n1,3\n",
     "sensor,tau_s\n1,2\n",
+    "sensor,noise,unit,value,low,high,from_s,to_s,at_most,limit,verdict,time\n1,2\n",
     paused + "\nNo averaging time has enough pairs.\n",
     "<svg xmlns='http://www.w3.org/2000/svg'><title>A chart recorder's trace</title></svg>\n",
     "\u{1f}\u{8b}\u{8}\u{0}",
@@ -262,7 +270,7 @@ test "a simulated recording is a recording too" with scenarios {
 
 test "an earlier result or an empty file is replaced" with scenarios {
   with_tool(() => {
-    earlier = commands[..4].map(command => run_command(command).stdout) + [""]
+    earlier = commands[..5].map(command => run_command(command).stdout) + [""]
     for contents in earlier {
       for command in commands {
         write_file("out", contents)
@@ -588,5 +596,49 @@ test "each of simulate's noises comes back from the report" with scenarios {
     figure = report.cut_text(title).1?.words().first()
     expect figure?.to_float() is some(value) and (value / truth).is_near(1.0, 0.05)
     expect report.count("not seen") == 2
+  })
+}
+
+// Four files, a.csv to d.csv, whose sensors have figures, ceilings or neither.
+fn with_lot(scene: fn()) {
+  odd_rows = List.filled_by(24, row => {
+    short = if row < 4 { "{[1, 4, 2, 6][row]}" } else { "" }
+    "{row},7,{short},{row % 2 * 8}"
+  })
+
+  with_tool(() => {
+    write_file("a.csv", csv_file("time,z (deg/h)", samples.white_with_gap))
+    write_file("b.csv", csv_file("x,y", samples.white_and_walk))
+    write_file("c.csv", csv_file("time,stuck,short,toggle", odd_rows.join(" ")))
+    write_file("d.csv", csv_file("x", samples.filtered))
+    scene()
+  })
+}
+
+// Exactly what `figures` prints for these rows.
+fn figures_list(rows: Str) -> Text {
+  "sensor,noise,unit,value,low,high,from_s,to_s,at_most,limit,verdict\n{rows}\n"
+}
+
+test "figures lists a figure or a ceiling for each kind of noise" with scenarios {
+  with_lot(() => {
+    expect run_command("figures a.csv") == CommandResult {
+      stdout: figures_list("""
+        a,white,deg/sqrt(h),0.1762907,0.1418687,0.2346126,0.5,5,,,
+        a,bias,deg/h,,,,,,11.51682,,
+        a,walk,deg/h/sqrt(h),,,,,,355.4082,,
+        """),
+    }
+  })
+}
+
+test "a sensor with no points still has its three rows, and its name is quoted" with scenarios {
+  with_tool(() => {
+    write_file("7,b.csv", paused)
+    expect run_command("figures 7,b.csv").stdout == figures_list("""
+      "7,b",white,deg/sqrt(h),,,,,,,,
+      "7,b",bias,deg/h,,,,,,,,
+      "7,b",walk,deg/h/sqrt(h),,,,,,,,
+      """)
   })
 }

@@ -98,5 +98,9 @@ fn is_stream(path: Path) -> Bool {
 // A recording may be damaged, packed or in a format that this program can't read, so there's no
 // telling one by its looks. Only a result can be told, and that can be made again.
 fn is_replaceable(start: [u8]) -> Bool {
-  start.is_empty() or chart.is_plot(start) or report.is_report(start) or report.is_points_csv(start)
+  start.is_empty()
+    or chart.is_plot(start)
+    or report.is_report(start)
+    or report.is_points_csv(start)
+    or report.is_figures_csv(start)
 }

@@ -35,6 +35,49 @@ pub fn points_csv(sensors: [Sensor]) -> Text {
 // Whether a file that starts like this is one that `points_csv` made.
 pub fn is_points_csv(start: [u8]) -> Bool { start.starts_with(points_headings.join(",") + "\n") }
 
+const figures_headings: List<Text> = [
+  "sensor", "noise", "unit", "value", "low", "high", "from_s", "to_s", "at_most", "limit",
+  "verdict",
+]
+
+table ascii_unit(kind: Kind) -> Str {
+  :white => "deg/sqrt(h)"
+  :bias  => "deg/h"
+  :walk  => "deg/h/sqrt(h)"
+}
+
+pub fn figures_csv(sensors: [Sensor]) -> Text {
+  var out = csv.Writer.for_people(',', line_ending: :lf)
+  out.write_row(figures_headings)
+  for sensor in sensors {
+    for kind in Kind.all {
+      names: List<Text> = [sensor.name, kind.name, ascii_unit(kind)]
+      out.write_row(names + evidence_cells(sensor, kind) + ["", ""])
+    }
+  }
+
+  out.take_text()
+}
+
+// The cells from `value` to `at_most`.
+fn evidence_cells(sensor: Sensor, kind: Kind) -> List<Text> {
+  match noise.evidence(sensor.points, kind) {
+    :figure(figure) => [
+      significant(figure.value, 7),
+      significant(figure.low, 7),
+      significant(figure.high, 7),
+      significant(sensor.points[figure.stretch.first].tau, 7),
+      significant(sensor.points[figure.stretch.last].tau, 7),
+      "",
+    ]
+    :ceiling(ceiling) => ["", "", "", "", "", significant(ceiling, 7)]
+    :missing => ["", "", "", "", "", ""]
+  }
+}
+
+// Whether a file that starts like this is one that `figures_csv` made.
+pub fn is_figures_csv(start: [u8]) -> Bool { start.starts_with(figures_headings.join(",") + "\n") }
+
 const table_headings: List<Text> = [
   "τ (s)", "deviation (°/h)", "95% from", "to", "pairs", "disjoint",
 ]

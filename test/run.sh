@@ -60,7 +60,7 @@ cmp live.csv gyro.csv
 ln -s live.csv latest
 for contents in /dev/null expected; do
   for name in live.csv latest; do
-    for command in "plot gyro.csv --min-pairs 1" "report gyro.csv" "points gyro.csv" "simulate --hours 0.001"; do
+    for command in "plot gyro.csv --min-pairs 1" "report gyro.csv" "points gyro.csv" "figures gyro.csv" "simulate --hours 0.001"; do
       cat $contents > live.csv
       exec 3>> live.csv
       if "$PROGRAM" $command -o $name 2> err 3>&-; then exit 1; fi

@@ -1,0 +1,49 @@
+// The rows of some short recordings, with spaces between them.
+
+// Times and readings in deg/h. The bias jumps during a pause.
+pub const white_with_gap = """
+  0,14 0.5,-21 1,-10 1.5,6 2,-15 2.5,-1 3,3 3.5,-12 4,-20 4.5,3 5,15 5.5,-10 6,-5 6.5,25 7,-8
+  7.5,-8 8,36 8.5,-23 9,12 9.5,-30 10,-9 10.5,23 11,18 11.5,-14 12,-7 12.5,1 13,-19 13.5,8 14,33
+  14.5,-20 15,-30 15.5,4 16,-2 16.5,27 17,-2 17.5,-1 18,-3 18.5,-15 19,10 19.5,-20 20,17 20.5,0
+  21,8 21.5,-8 22,-14 22.5,27 23,7 23.5,18 24,3 24.5,39 25,5 25.5,-15 26,12 26.5,6 27,-35 27.5,-2
+  28,15 28.5,12 29,-5 29.5,-18 30,7 30.5,-17 31,20 31.5,-5 32,-14 32.5,-9 33,-12 33.5,-8 34,-11
+  34.5,-6 55,504 55.5,509 56,483 56.5,486 57,494 57.5,501 58,501 58.5,469 59,526 59.5,487 60,527
+  60.5,480 61,486 61.5,496 62,497 62.5,488 63,511 63.5,473 64,516 64.5,488 65,519 65.5,494 66,479
+  66.5,507 67,533 67.5,499 68,502 68.5,494 69,487 69.5,489 70,480 70.5,479 71,501 71.5,524 72,508
+  72.5,507 73,504 73.5,487 74,503 74.5,494 75,514 75.5,518 76,519 76.5,505 77,516 77.5,490 78,499
+  78.5,497 79,486 79.5,485 80,487 80.5,493 81,471 81.5,531 82,503 82.5,501 83,509 83.5,498 84,507
+  84.5,507 85,511 85.5,467 86,516 86.5,502 87,509 87.5,507 88,504 88.5,521 89,494 89.5,508
+  """
+
+// Two sensors at 1 Hz, in deg/s. One has white noise, and the other a random walk.
+pub const white_and_walk = """
+  0.0052,0.0026 0.0058,0.0055 0.0003,0.0056 -0.0031,0.0041 -0.0044,0.0019 0.0001,0.0020
+  -0.0041,-0.0001 -0.0057,-0.0030 0.0008,-0.0026 0.0005,-0.0023 0.0022,-0.0012 -0.0037,-0.0030
+  0.0000,-0.0030 -0.0003,-0.0031 -0.0060,-0.0062 0.0022,-0.0051 0.0013,-0.0044 0.0096,0.0003
+  0.0008,0.0007 -0.0006,0.0005 0.0049,0.0029 0.0008,0.0033 0.0036,0.0051 -0.0015,0.0044
+  0.0009,0.0048 0.0041,0.0069 0.0028,0.0083 0.0005,0.0085 -0.0043,0.0064 0.0018,0.0073
+  0.0003,0.0074 0.0029,0.0089 0.0009,0.0093 0.0044,0.0115 -0.0002,0.0114 0.0008,0.0118
+  0.0027,0.0131 -0.0043,0.0109 -0.0016,0.0101 -0.0020,0.0091 0.0079,0.0131 -0.0004,0.0129
+  0.0026,0.0142 0.0025,0.0154 -0.0011,0.0149 -0.0062,0.0118 0.0039,0.0137 -0.0016,0.0129
+  0.0029,0.0143 -0.0052,0.0117 -0.0018,0.0108 0.0050,0.0134 0.0057,0.0162 -0.0052,0.0136
+  -0.0053,0.0109 -0.0002,0.0109 0.0029,0.0123 0.0006,0.0126 0.0012,0.0132 -0.0040,0.0113
+  0.0023,0.0124 0.0045,0.0147 -0.0017,0.0138 -0.0057,0.0109 -0.0030,0.0094 0.0030,0.0109
+  -0.0069,0.0075 -0.0004,0.0073 -0.0040,0.0053 -0.0005,0.0050 -0.0010,0.0046 0.0001,0.0046
+  0.0060,0.0076 0.0017,0.0084 0.0053,0.0111 -0.0006,0.0108 -0.0019,0.0099 0.0015,0.0106
+  -0.0113,0.0049 -0.0002,0.0049 0.0006,0.0052 -0.0049,0.0027 0.0019,0.0036 -0.0022,0.0025
+  -0.0098,-0.0024 -0.0009,-0.0028 -0.0039,-0.0048 -0.0021,-0.0058 -0.0006,-0.0061 0.0050,-0.0036
+  0.0004,-0.0034 -0.0001,-0.0035 0.0016,-0.0027 -0.0072,-0.0063 0.0050,-0.0038 -0.0043,-0.0060
+  0.0018,-0.0051 -0.0045,-0.0074 -0.0039,-0.0093 -0.0016,-0.0101
+  """
+
+// Readings at 10 Hz, in deg/h. A filter leaves them with no white stretch.
+pub const filtered = """
+  25 -2 -34 -36 -62 -70 -64 -77 -112 -114 -78 -70 -69 -18 -7 -14 48 33 44 -8 -50 -25 23 20 4 -2
+  -38 -38 26 18 -41 -58 -65 -13 9 17 15 -14 -9 -42 -22 -11 10 4 -24 13 42 86 104 175 203 171 160
+  152 72 23 23 43 40 2 -4 -37 -14 -10 -32 -55 -84 -105 -126 -135 -121 -87 -93 -113 -124 -117 -100
+  -138 -98 -94 -34 -38 -63 -76 -82 -98 -77 -109 -86 -89 -49 -36 -64 -60 8 39 53 45 13 -24 -75 -132
+  -146 -96 -49 -8 19 7 6 -7 13 55 104 129 158 140 115 88 42 -12 -61 -92 -151 -111 -76 -51 -17 -3
+  17 39 66 13 14 17 34 52 63 101 100 105 90 74 125 186 207 223 205 126 91 57 3 -87 -85 -62 -31 -33
+  -32 8 12 18 -8 -15 -46 -71 -86 -62 -34 -35 -36 -35 -33 -53 -37 -20 -5 69 86 104 62 87 66 22 -8
+  -47 -96 -92 -63 -44 -40 -18 -22 -42 -24 -37 -64 -57 -57 -79 -87 -90
+  """

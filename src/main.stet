@@ -11,17 +11,18 @@ import ./output
 import ./recording { Recording }
 import ./report
 import ./synthetic
+import ./verdicts { Limits }
 
 // Whatever command is added, it can only change a file by the one call that spares recordings.
 claim never uses files except [files.read, output.save]
 
 // Shows how long averaging helps a motionless gyroscope, and what kinds of noise it has.
 type Command =
-  | plot(files: Files, Options)     // draw the sensors' curves and noise figures as SVG
-  | report(files: Files, Options)   // print each sensor's points and noise figures
-  | points(files: Files, Options)   // list the points of each curve as CSV
-  | figures(files: Files, Options)  // list each sensor's noise figures and ceilings as CSV
-  | simulate(Simulation)            // make up a recording with known noise, in deg/s
+  | plot(files: Files, Options)             // draw the sensors' curves and noise figures as SVG
+  | report(files: Files, Options)           // print each sensor's points and noise figures
+  | points(files: Files, Options)           // list the points of each curve as CSV
+  | figures(files: Files, Options, Limits)  // list the noise figures and verdicts as CSV
+  | simulate(Simulation)                    // make up a recording with known noise, in deg/s
 
 type Files = List<cli.File> where it.size > 0
 
@@ -120,6 +121,18 @@ fn read_sensors(files: [cli.File], options: Options) -> List<Sensor> {
 
 fn write(text: Str, options: Options) { output.save(options.out?.path(), add => add(text)) }
 
+// The verdicts only set the exit code once the whole output is written.
+fn write_judged<E>(
+  files: [cli.File],
+  options: Options,
+  limits: Limits,
+  render: fn([Sensor], Limits) -> Text fails E,
+) -> u8 {
+  sensors = read_sensors(files, options)
+  write(render(sensors, limits), options)
+  verdicts.exit_code(sensors, limits)
+}
+
 fn write_simulation(settings: Simulation) {
   rows = (settings.hours * 3600.0 * settings.rate).round().to_int()
     else fail Refusal { message: "that's too many readings to count" }
@@ -133,20 +146,24 @@ fn write_simulation(settings: Simulation) {
   })
 }
 
-fn run(command: Command) {
+// Returns the exit code.
+fn run(command: Command) -> u8 {
   match command {
     :plot(files, options) => write(chart.svg(read_sensors(files, options)), options)
     :report(files, options) => write(report.text(read_sensors(files, options)), options)
     :points(files, options) => write(report.points_csv(read_sensors(files, options)), options)
-    :figures(files, options) => write(report.figures_csv(read_sensors(files, options)), options)
+    :figures(files, options, limits) =>
+      return write_judged(files, options, limits, report.figures_csv)
     :simulate(settings) => write_simulation(settings)
   }
+
+  0
 }
 
 fn main() -> u8 {
   command = cli.read<Command>("allan") catch e { return cli.report(e) }
   run(command) catch e {
-    return match e {
+    match e {
       Refusal(refusal) => io.report(1, "allan: {system.unquoted_line(refusal.message)}")
       chart.NothingToPlot(_) =>
         io.report(1, "allan: no point has enough pairs and a deviation above zero")
@@ -157,6 +174,4 @@ fn main() -> u8 {
       io.Error(reason) => io.report(1, "allan: {reason}")
     }
   }
-
-  0
 }

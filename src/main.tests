@@ -642,3 +642,110 @@ test "a sensor with no points still has its three rows, and its name is quoted" 
       """)
   })
 }
+
+test "a sensor that is within every limit exits with 0" with scenarios {
+  with_lot(() => {
+    expect run_command("figures a.csv --max-white 0.27 --max-bias 13.0 --max-walk 410.0")
+      == CommandResult {
+        stdout: figures_list("""
+          a,white,deg/sqrt(h),0.1762907,0.1418687,0.2346126,0.5,5,,0.27,pass
+          a,bias,deg/h,,,,,,11.51682,13,pass
+          a,walk,deg/h/sqrt(h),,,,,,355.4082,410,pass
+          """),
+      }
+  })
+}
+
+test "each sensor gets its own verdicts, and any fail exits with 3" with scenarios {
+  with_lot(() => {
+    expect run_command("figures b.csv --rate 1 --max-white 0.15 --max-bias 6.0 --max-walk 680.0")
+      == CommandResult {
+        exit_code: 3,
+        stdout: figures_list("""
+          x,white,deg/sqrt(h),0.2218956,0.1778223,0.2981503,1,10,,0.15,fail
+          x,bias,deg/h,,,,,,11.61094,6,unsure
+          x,walk,deg/h/sqrt(h),,,,,,253.3653,680,pass
+          y,white,deg/sqrt(h),,,,,,0.09568867,0.15,pass
+          y,bias,deg/h,,,,,,8.646566,6,unsure
+          y,walk,deg/h/sqrt(h),418.279,324.4803,594.039,2,10,,680,pass
+          """),
+      }
+  })
+}
+
+test "a stuck sensor fails, and one with no points is unsure" with scenarios {
+  with_lot(() => {
+    expect run_command("figures c.csv --unit deg/h --max-bias 5") == CommandResult {
+      exit_code: 3,
+      stdout: figures_list("""
+        stuck,white,deg/sqrt(h),,,,,,,,
+        stuck,bias,deg/h,,,,,,,5,fail
+        stuck,walk,deg/h/sqrt(h),,,,,,,,
+        short,white,deg/sqrt(h),,,,,,,,
+        short,bias,deg/h,,,,,,,5,unsure
+        short,walk,deg/h/sqrt(h),,,,,,,,
+        toggle,white,deg/sqrt(h),,,,,,0.1442645,,
+        toggle,bias,deg/h,,,,,,13.03595,5,unsure
+        toggle,walk,deg/h/sqrt(h),,,,,,899.5445,,
+        """),
+    }
+  })
+}
+
+test "a filter's low start passes no sensor, and unsure exits with 4" with scenarios {
+  with_lot(() => {
+    expect run_command("figures d.csv --rate 10 --unit deg/h --max-white 0.5") == CommandResult {
+      exit_code: 4,
+      stdout: figures_list("""
+        d,white,deg/sqrt(h),,,,,,1.345661,0.5,unsure
+        d,bias,deg/h,,,,,,121.5959,,
+        d,walk,deg/h/sqrt(h),,,,,,6909.865,,
+        """),
+    }
+  })
+}
+
+test "a list with a fail in it is still saved, over an earlier one" with scenarios {
+  with_lot(() => {
+    expect run_command("figures a.csv -o lot.csv") == CommandResult {}
+    expect run_command("figures a.csv --max-white 0.01 -o lot.csv")
+      == CommandResult { exit_code: 3 }
+    expect (read_file("lot.csv") else "").lines()[1]
+      == "a,white,deg/sqrt(h),0.1762907,0.1418687,0.2346126,0.5,5,,0.01,fail"
+    expect read_file("lot.csv") == run_command("figures a.csv --max-white 0.01").stdout
+  })
+}
+
+const judging_commands = ["figures"]
+
+fn expect_bad_option(command: Str, option: Str) {
+  result = run_command("{command} -o out")
+  expect (command, result.exit_code) == (command, 2)
+  expect result.stdout == "" and result.stderr.contains(option) and read_file("out") is none
+}
+
+test "a limit has to be a finite number above zero, and points takes none" with scenarios {
+  option = each("--max-white", "--max-bias", "--max-walk")
+  with_lot(() => {
+    expect_bad_option("points a.csv {option} 5", option)
+    for command in judging_commands {
+      for limit in ["0", "-0", "-1", "1e-999", "1e999", "inf", "nan", "5x", ""] {
+        expect_bad_option("{command} a.csv {option}={limit}", option)
+      }
+
+      expect run_command("{command} a.csv {option} 1.7e308").exit_code == 0
+      expect run_command("{command} a.csv {option} 5e-324").exit_code
+        == if option == "--max-white" { 3 } else { 4 }
+    }
+  })
+}
+
+test "a refusal still exits with 1, and gives no verdicts" with scenarios {
+  (command, limit) = (each(judging_commands), each("0.01", "0.2", "9"))
+  with_lot(() => {
+    for rest in ["bad.csv", "gone.csv", "-o b.csv", "-o no/folder"] {
+      result = run_command("{command} a.csv {rest} --max-white {limit}")
+      expect result.exit_code == 1 and result.stdout == ""
+    }
+  })
+}

@@ -5,6 +5,7 @@ import unicode
 import ./analysis { Sensor }
 import ./noise { Figure, Kind }
 import ./numbers { measured, significant }
+import ./verdicts { Limits }
 
 const points_headings: List<Text> = [
   "sensor", "tau_s", "readings_per_average", "deviation_deg_h", "low_deg_h", "high_deg_h",
@@ -46,13 +47,13 @@ table ascii_unit(kind: Kind) -> Str {
   :walk  => "deg/h/sqrt(h)"
 }
 
-pub fn figures_csv(sensors: [Sensor]) -> Text {
+pub fn figures_csv(sensors: [Sensor], limits: Limits) -> Text {
   var out = csv.Writer.for_people(',', line_ending: :lf)
   out.write_row(figures_headings)
   for sensor in sensors {
     for kind in Kind.all {
       names: List<Text> = [sensor.name, kind.name, ascii_unit(kind)]
-      out.write_row(names + evidence_cells(sensor, kind) + ["", ""])
+      out.write_row(names + evidence_cells(sensor, kind) + verdict_cells(sensor, kind, limits))
     }
   }
 
@@ -73,6 +74,11 @@ fn evidence_cells(sensor: Sensor, kind: Kind) -> List<Text> {
     :ceiling(ceiling) => ["", "", "", "", "", significant(ceiling, 7)]
     :missing => ["", "", "", "", "", ""]
   }
+}
+
+fn verdict_cells(sensor: Sensor, kind: Kind, limits: Limits) -> List<Text> {
+  limit = limits.on(kind) else return ["", ""]
+  [significant(limit, 7), verdicts.judge(sensor, kind, limit).word]
 }
 
 // Whether a file that starts like this is one that `figures_csv` made.

@@ -19,7 +19,7 @@ claim never uses files except [files.read, output.save]
 // Shows how long averaging helps a motionless gyroscope, and what kinds of noise it has.
 type Command =
   | plot(files: Files, Options)             // draw the sensors' curves and noise figures as SVG
-  | report(files: Files, Options)           // print each sensor's points and noise figures
+  | report(files: Files, Options, Limits)   // print each sensor's points and noise figures
   | points(files: Files, Options)           // list the points of each curve as CSV
   | figures(files: Files, Options, Limits)  // list the noise figures and verdicts as CSV
   | simulate(Simulation)                    // make up a recording with known noise, in deg/s
@@ -150,7 +150,7 @@ fn write_simulation(settings: Simulation) {
 fn run(command: Command) -> u8 {
   match command {
     :plot(files, options) => write(chart.svg(read_sensors(files, options)), options)
-    :report(files, options) => write(report.text(read_sensors(files, options)), options)
+    :report(files, options, limits) => return write_judged(files, options, limits, report.text)
     :points(files, options) => write(report.points_csv(read_sensors(files, options)), options)
     :figures(files, options, limits) =>
       return write_judged(files, options, limits, report.figures_csv)

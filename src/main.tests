@@ -716,7 +716,39 @@ test "a list with a fail in it is still saved, over an earlier one" with scenari
   })
 }
 
-const judging_commands = ["figures"]
+test "a report ends with its verdicts, in the order of the figures" with scenarios {
+  with_lot(() => {
+    expect run_command("report a.csv --max-walk 410.0 --max-white 0.21") == CommandResult {
+      exit_code: 4,
+      stdout: """
+        a: 140 readings at 2 Hz, 1 gap
+
+        τ (s)  deviation (°/h)  95% from     to  pairs  disjoint
+          0.5            16.53     14.46  19.31    138        70
+            1            10.69     9.105  12.94    134        34
+          1.5            8.574     7.062  10.92    130        22
+            2            7.322     5.865  9.750    126        16
+          2.5            6.575     5.139  9.131    122        14
+            3            5.943     4.544  8.591    118        10
+            4            5.174     3.806  8.082    110         8
+            5            4.539     3.226  7.647    102         6
+
+        white noise       0.176 °/√h  (scatter 0.142 to 0.235)  from τ = 0.5 to 5 s
+        bias instability  not seen    (at most 11.5 °/h)
+        random walk       not seen    (at most 355 °/h/√h)
+
+        Averaging helps up to about 5 s, where the deviation is 4.54 °/h.
+        The curve doesn't turn up within this recording.
+
+        unsure: white noise, limit 0.21 °/√h
+        pass: random walk, limit 410 °/h/√h
+
+        """,
+    }
+  })
+}
+
+const judging_commands = ["figures", "report"]
 
 fn expect_bad_option(command: Str, option: Str) {
   result = run_command("{command} -o out")

@@ -5,7 +5,7 @@ import unicode
 import ./analysis { Sensor }
 import ./noise { Figure, Kind }
 import ./numbers { measured, significant }
-import ./verdicts { Limits }
+import ./verdicts { Limit, Limits }
 
 const points_headings: List<Text> = [
   "sensor", "tau_s", "readings_per_average", "deviation_deg_h", "low_deg_h", "high_deg_h",
@@ -90,7 +90,9 @@ const table_headings: List<Text> = [
 
 const no_points = "No averaging time has enough pairs.\n"
 
-pub fn text(sensors: [Sensor]) -> Text { sensors.map(sensor => section(sensor)).join("\n") }
+pub fn text(sensors: [Sensor], limits: Limits = Limits {}) -> Text {
+  sensors.map(sensor => section(sensor) + verdict_lines(sensor, limits)).join("\n")
+}
 
 // Whether a file that starts like this is one that `text` made.
 pub fn is_report(start: [u8]) -> Bool {
@@ -163,6 +165,20 @@ fn figures_table(sensor: Sensor) -> Text {
 
   unicode.format_table(rows, [])
 }
+
+fn verdict_lines(sensor: Sensor, limits: Limits) -> Text {
+  var lines = ""
+  for kind in Kind.all {
+    limit = limits.on(kind) else continue
+    verdict = verdicts.judge(sensor, kind, limit)
+    lines.add("{verdict.word}: {kind.title}, {quote_limit(limit, kind)}\n")
+  }
+
+  if lines.is_empty() { "" } else { "\n{lines}" }
+}
+
+// As in "limit 0.2 °/√h".
+pub fn quote_limit(limit: Limit, kind: Kind) -> Text { "limit {significant(limit, 7)} {kind.unit}" }
 
 // As in "5.12 °/h".
 pub fn quote(figure: Figure) -> Text { "{measured(figure.value, 3)} {figure.kind.unit}" }

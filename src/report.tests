@@ -107,3 +107,21 @@ test "every sensor has a section of its own" {
   expect text(sensors) == text(sensors[..1]) + "\n" + text(sensors[1..])
   expect text(sensors).contains("\nseed 1: 100 readings at 10 Hz, 3 gaps\n")
 }
+
+test "every section ends with its verdicts, even one with no points, and is still a report" {
+  (sensor, bias, walk) = each(
+    (stepped(), "pass", "fail"),
+    (simulated(Noise {}, 100, 1), "fail", "fail"),
+    (simulated(Noise {}, 1, 1), "unsure", "unsure"),
+  )
+  limits = Limits { max_bias: 12.3456789, max_walk: 2e-6 }
+  judged = text([sensor], limits)
+  expect judged == text([sensor]) + """
+
+    {bias}: bias instability, limit 12.34568 °/h
+    {walk}: random walk, limit 2.000000e-06 °/h/√h
+
+    """
+  expect text([sensor, sensor], limits) == "{judged}\n{judged}"
+  expect is_report(judged.bytes)
+}

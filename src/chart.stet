@@ -5,9 +5,10 @@ import markup
 import ./analysis { Point, Sensor }
 import ./axis { Axis }
 import ./labels { Area, Spot }
-import ./noise { Figure }
+import ./noise { Figure, Kind }
 import ./numbers { measured, significant }
 import ./report
+import ./verdicts { Limits }
 
 // The edges of the plot, in pixels.
 const width = 1000.0
@@ -25,7 +26,7 @@ pub data NothingToPlot {}
 
 data Plane { x: Axis, y: Axis }
 
-pub fn svg(sensors: [Sensor]) -> Text {
+pub fn svg(sensors: [Sensor], limits: Limits = Limits {}) -> Text {
   points = sensors.flat_map(sensor => sensor.points.filter(is_drawable))
   if points.is_empty() { fail NothingToPlot {} }
 
@@ -48,14 +49,14 @@ pub fn svg(sensors: [Sensor]) -> Text {
     }
   }
 
-  height = legend_bottom(sensors) + 16.0
+  height = legend_bottom(sensors, limits) + 16.0
   picture: Html = """
     <svg xmlns="http://www.w3.org/2000/svg" width="{px(width)}" height="{px(height)}" viewBox="0 0 {px(width)} {px(height)}" font-family="Helvetica, Arial, sans-serif" font-size="13" fill="#222">
     <title>Sensor noise over time</title>
     <rect width="100%" height="100%" fill="#fff"/>
     <text x="{px(left)}" y="36" font-size="21" font-weight="bold">Sensor noise over time</text>
     <text x="{px(left)}" y="58" fill="#666">Overlapping Allan deviation, with 95% bands. Each dashed guide is fitted to the stretch between its ticks.</text>
-    {plane.grid()}{bands}{curves}{plane.guides(sensors)}{legend(sensors)}</svg>
+    {plane.grid()}{bands}{curves}{plane.guides(sensors)}{legend(sensors, limits)}</svg>
 
     """
 

@@ -316,10 +316,45 @@ test "the table has each figure and its stretch, or a ceiling, under its own hea
     ("random walk", "300 °/h/√h | 125 to 2000 s, ±23%", "300 °/h/√h | 200 to 1600 s, ±23%"),
     ("best averaging time", "6.4 s | down to 3.32 °/h", "200 s | down to 40.8 °/h"),
   )
-  x = (picture.elements.last_where(element => element.text == heading)
-    else panic("it's missing")).number("x")
+  x = picture.column(heading)
   expect picture.cell("stepped", x).join(" | ") == for_stepped
   expect picture.cell("walking", x).join(" | ") == for_walking
   expect picture.cell("walking", picture.text("walking").number("x"))
     == ["walking", "200,000 readings at 10 Hz, 2 gaps"]
+}
+
+fn lot() -> List<Sensor> {
+  [stepped(), simulated(Noise {}, 100, 1), simulated(Noise {}, 5, 2)]
+}
+
+test "the table has each limit under its heading, and each verdict, even with no curve" {
+  picture = Picture(svg(lot(), Limits { max_white: 0.3, max_walk: 375.1234 }))
+  names = ["stepped", "seed 1", "seed 2"]
+  for (heading, limit, words) in [
+    ("white noise", "limit 0.3 °/√h", ["fail", "fail", "unsure"]),
+    ("random walk", "limit 375.1234 °/h/√h", ["pass", "fail", "unsure"]),
+  ] {
+    x = picture.column(heading)
+    expect picture.text(limit).number("x") == x
+    for i, name in names { expect picture.cell(name, x).last() == words[i] }
+  }
+
+  expect names.map(name => picture.cell(name, picture.column("bias instability")).size) == [2, 0, 0]
+}
+
+test "with limits, no line of the table runs into the next, or off the page" {
+  name = "long".repeat(each(1, 12, 30))
+  picture = Picture(svg([Sensor { ..stepped(), name }] + lot(), Limits { max_white: 0.3 }))
+  for x in [name_left, first_column] {
+    lines = picture.elements.filter(
+      element => element.get("x").to_float() == x and element.number("y") >= legend_top
+    )
+    for i in 1..lines.size {
+      expect lines[i].number("y") - lines[i - 1].number("y") >= 13.0
+    }
+
+    note = picture.elements.last() else panic("there's a note")
+    expect lines.all(line => line.number("y") + 13.0 <= note.number("y"))
+    expect note.number("y") < picture.elements[0].number("height")
+  }
 }

@@ -11,30 +11,48 @@ const name_left = left + 30.0
 const name_width = first_column - name_left - 8.0
 const line_height = 15.0
 
-fn legend_bottom(sensors: [Sensor]) -> F64 { legend_top + 34.0 + sensors.map(height_of_row).sum() }
-
-fn height_of_row(sensor: Sensor) -> F64 {
-  row_height + line_height * F64(wrapped(sensor.name).size - 1)
+fn legend_bottom(sensors: [Sensor], limits: Limits) -> F64 {
+  legend_top
+    + 34.0
+    + room_for_limits(limits)
+    + sensors.map(sensor => height_of_row(sensor, limits)).sum()
 }
 
-fn legend(sensors: [Sensor]) -> Html {
+// Limits add a line to the headings, and one to each row for its verdicts.
+fn room_for_limits(limits: Limits) -> F64 {
+  if limits == Limits {} { 0.0 } else { line_height }
+}
+
+fn height_of_row(sensor: Sensor, limits: Limits) -> F64 {
+  row_height + max(line_height * F64(wrapped(sensor.name).size - 1), room_for_limits(limits))
+}
+
+fn legend(sensors: [Sensor], limits: Limits) -> Html {
   var parts = List<Html>()
-  titles = noise.Kind.all.map(kind => Text(kind.title)) + ["best averaging time"]
+  titles = Kind.all.map(kind => Text(kind.title)) + ["best averaging time"]
   for column, title in titles {
     parts.push(
       "<text x='{px(column_left(column))}' y='{px(legend_top)}' fill='#666'>{title}</text>\n"
     )
   }
 
-  var y = legend_top + 10.0
+  for column, kind in Kind.all {
+    limit = limits.on(kind) else continue
+    parts.push(
+      "<text x='{px(column_left(column))}' y='{px(legend_top + line_height)}' font-size='11'>{report.quote_limit(limit, kind)}</text>\n"
+    )
+  }
+
+  var y = legend_top + 10.0 + room_for_limits(limits)
   for i, sensor in sensors {
     parts.push(legend_row(sensor, color_of(i), y))
-    y += height_of_row(sensor)
+    parts.push(drawn_verdicts(sensor, limits, y + 19.0 + 2.0 * line_height))
+    y += height_of_row(sensor, limits)
   }
 
   note =
     "± is scatter alone. A figure also reads high where another kind of noise overlaps its stretch."
-  "{parts}<text x='{px(left)}' y='{px(legend_bottom(sensors) - 4.0)}' font-size='11' fill='#666'>{note}</text>\n"
+  "{parts}<text x='{px(left)}' y='{px(legend_bottom(sensors, limits) - 4.0)}' font-size='11' fill='#666'>{note}</text>\n"
 }
 
 fn column_left(column: Int) -> F64 { first_column + column_width * F64(column) }
@@ -56,10 +74,29 @@ fn legend_row(sensor: Sensor, color: Str, y: F64) -> Html {
     """
 }
 
+fn drawn_verdicts(sensor: Sensor, limits: Limits, baseline: F64) -> Html {
+  var parts = List<Html>()
+  for column, kind in Kind.all {
+    limit = limits.on(kind) else continue
+    verdict = verdicts.judge(sensor, kind, limit)
+    parts.push(
+      "<text x='{px(column_left(column))}' y='{px(baseline)}' font-weight='bold' fill='{verdict_color(verdict)}'>{verdict.word}</text>\n"
+    )
+  }
+
+  "{parts}"
+}
+
+table verdict_color(verdict: verdicts.Verdict) -> Str {
+  :passed => "#1b6e2d"
+  :unsure => "#8a5a00"
+  :failed => "#c00000"
+}
+
 fn findings(sensor: Sensor) -> List<Cell> {
   best = sensor.best_point() else return [Cell { main: "too few pairs for any point" }]
   if sensor.is_stuck() { return [Cell { main: "the readings never change" }] }
-  var cells = noise.Kind.all.map(kind => match noise.evidence(sensor.points, kind) {
+  var cells = Kind.all.map(kind => match noise.evidence(sensor.points, kind) {
     :figure(figure) => Cell {
       main: report.quote(figure),
       detail: "{report.stretch_times(sensor, figure)}, {scatter(figure)}",

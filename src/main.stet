@@ -18,7 +18,7 @@ claim never uses files except [files.read, output.save]
 
 // Shows how long averaging helps a motionless gyroscope, and what kinds of noise it has.
 type Command =
-  | plot(files: Files, Options)             // draw the sensors' curves and noise figures as SVG
+  | plot(files: Files, Options, Limits)     // draw the sensors' curves and noise figures as SVG
   | report(files: Files, Options, Limits)   // print each sensor's points and noise figures
   | points(files: Files, Options)           // list the points of each curve as CSV
   | figures(files: Files, Options, Limits)  // list the noise figures and verdicts as CSV
@@ -149,7 +149,7 @@ fn write_simulation(settings: Simulation) {
 // Returns the exit code.
 fn run(command: Command) -> u8 {
   match command {
-    :plot(files, options) => write(chart.svg(read_sensors(files, options)), options)
+    :plot(files, options, limits) => return write_judged(files, options, limits, chart.svg)
     :report(files, options, limits) => return write_judged(files, options, limits, report.text)
     :points(files, options) => write(report.points_csv(read_sensors(files, options)), options)
     :figures(files, options, limits) =>

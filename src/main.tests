@@ -473,8 +473,10 @@ test "a rise that's over before 1 s isn't quoted as a random walk" with scenario
 test "a plot needs at least one point" with scenarios {
   with_tool(() => {
     expect run_command("plot a.csv --min-pairs 1").stdout.starts_with("<svg ")
-    expect run_command("plot a.csv")
-      == refused("no point has enough pairs and a deviation above zero")
+    for limits in ["", " --max-bias 5"] {
+      expect run_command("plot a.csv{limits}")
+        == refused("no point has enough pairs and a deviation above zero")
+    }
   })
 }
 
@@ -748,7 +750,7 @@ test "a report ends with its verdicts, in the order of the figures" with scenari
   })
 }
 
-const judging_commands = ["figures", "report"]
+const judging_commands = ["figures", "report", "plot"]
 
 fn expect_bad_option(command: Str, option: Str) {
   result = run_command("{command} -o out")

@@ -156,10 +156,15 @@ pub fn Element.depth_of(self, pixel: Pixel) -> F64 {
   min(min(across, @number("width") - across), min(down, @number("height") - down))
 }
 
-// The two lines of text that are in a sensor's row of the table, and start at `x`.
+// Where the table's column with this heading starts.
+pub fn Picture.column(self, heading: Str) -> F64 {
+  (@elements.last_where(element => element.text == heading) else panic("it's missing")).number("x")
+}
+
+// The lines of text that are in a sensor's row of the table, and start at `x`.
 pub fn Picture.cell(self, sensor: Str, x: F64) -> List<Text> {
   y = @text(sensor).number("y")
   @elements
-    .filter(element => element.get("x").to_float() == x and y <= element.number("y") <= y + 20.0)
+    .filter(element => element.get("x").to_float() == x and y <= element.number("y") <= y + 35.0)
     .map(element => element.text)
 }

@@ -16,8 +16,10 @@ pub fn Axis.around(values: [F64], margin: F64, from: F64, to: F64) -> Axis {
   Axis { low: middle - reach, high: middle + reach, from, to }
 }
 
-pub fn Axis.pixel(self, value: F64) -> F64 {
-  @from + (value.log10() - @low) / (@high - @low) * (@to - @from)
+pub fn Axis.pixel(self, value: F64) -> F64 { @pixel_of_power(value.log10()) }
+
+pub fn Axis.pixel_of_power(self, power: F64) -> F64 {
+  @from + (power - @low) / (@high - @low) * (@to - @from)
 }
 
 // A short axis also labels 2 and 5, and a long one has only decades, or only some of those.

@@ -1,5 +1,5 @@
 // Draws the sensors' curves as SVG.
-part guides, legend
+part guides, legend, limit_lines
 
 import markup
 import ./analysis { Point, Sensor }
@@ -8,7 +8,7 @@ import ./labels { Area, Spot }
 import ./noise { Figure, Kind }
 import ./numbers { measured, significant }
 import ./report
-import ./verdicts { Limits }
+import ./verdicts { Limit, Limits }
 
 // The edges of the plot, in pixels.
 const width = 1000.0
@@ -56,7 +56,7 @@ pub fn svg(sensors: [Sensor], limits: Limits = Limits {}) -> Text {
     <rect width="100%" height="100%" fill="#fff"/>
     <text x="{px(left)}" y="36" font-size="21" font-weight="bold">Sensor noise over time</text>
     <text x="{px(left)}" y="58" fill="#666">Overlapping Allan deviation, with 95% bands. Each dashed guide is fitted to the stretch between its ticks.</text>
-    {plane.grid()}{bands}{curves}{plane.guides(sensors)}{legend(sensors, limits)}</svg>
+    {plane.grid()}{bands}{curves}{plane.guides(sensors, limits)}{legend(sensors, limits)}</svg>
 
     """
 

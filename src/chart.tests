@@ -358,3 +358,65 @@ test "with limits, no line of the table runs into the next, or off the page" {
     expect note.number("y") < picture.elements[0].number("height")
   }
 }
+
+fn only(kind: Kind, limit: Limit) -> Limits {
+  match kind {
+    :white => Limits { max_white: limit }
+    :bias => Limits { max_bias: limit }
+    :walk => Limits { max_walk: limit }
+  }
+}
+
+test "a limit is its textbook line, gray and dotted, from edge to edge, with a label joined to it" {
+  (kind, limit) = (each(Kind.all), each(0.001, 0.04, 3.0, 20.0, 700.0, 5e4))
+  picture = Picture(svg([stepped()], only(kind, limit)))
+  figure = Figure { ..noise.figures(stepped().points)[0], kind, value: limit }
+  ends = [1e-3, 1e6].map(tau => picture.at(tau, textbook(figure, tau)))
+  along = List.filled_by(10_000, i => Pixel {
+    x: ends[0].x + (ends[1].x - ends[0].x) * F64(i) / 1e4,
+    y: ends[0].y + (ends[1].y - ends[0].y) * F64(i) / 1e4,
+  })
+
+  [first, .., last] = along.filter(pixel => picture.is_in_frame(pixel)) else {
+    expect picture.all_of("limit").is_empty() and picture.all_of("limit-label").is_empty()
+    return
+  }
+
+  [line] = picture.all_of("limit") else panic("it has one line")
+  expect are_at(line.corners(), [first, last])
+  expect line.get("stroke") == "#666" and line.get("stroke-dasharray") == "0.1 5"
+
+  label = picture.text("{kind.title} limit {limit} {kind.unit}")
+  [from, to] = picture.beside(label, -2).corners() else panic("a line leads to it")
+  expect along.any(pixel => pixel.is_at(from))
+  expect picture.beside(label, -1).depth_of(to).abs() <= 1.5
+}
+
+test "limits of any size move no axis, curve, band or guide" {
+  (sensors, limit) = (each_scene(), each(5e-324, 0.3, 90.0, F64.max_value()))
+  drawing = svg(sensors, Limits { max_white: limit, max_bias: limit, max_walk: limit })
+  (plain, judged) = (Picture(svg(sensors)), Picture(drawing))
+  expect judged.x == plain.x and judged.y == plain.y
+  for class in ["curve", "band", "guide"] { expect judged.all_of(class) == plain.all_of(class) }
+  expect not drawing.contains("NaN") and not drawing.contains("inf")
+}
+
+test "limits keep their labels in a crowd, and no label covers them" {
+  set_time_limit(120s)
+  count = each(1, 120)
+  sensors = List.filled_by(count, i => simulated(Noise { white: 0.5 * 1.05.powi(i) }, 1000, i))
+  picture = Picture(svg(sensors, Limits { max_white: 0.5, max_bias: 80.0, max_walk: 900.0 }))
+  boxes = picture.all_of("limit-label").map(label => picture.beside(label, -1))
+  others = boxes + picture.all_of("label").map(label => picture.beside(label, -1))
+  expect boxes.size == 3
+  for box in boxes {
+    (x, y, box_width) = (box.number("x"), box.number("y"), box.number("width"))
+    for step in 0..=20 {
+      for down in [0.0, box.number("height")] {
+        edge = Pixel { x: x + box_width * F64(step) / 20.0, y: y + down }
+        expect picture.is_in_frame(edge)
+        expect others.all(other => other == box or other.depth_of(edge) < 0.0)
+      }
+    }
+  }
+}

@@ -18,7 +18,7 @@ data Guide {
   color: Text,
 }
 
-fn Plane.guides(self, sensors: [Sensor]) -> Html {
+fn Plane.guides(self, sensors: [Sensor], limits: Limits) -> Html {
   var guides = List<Guide>(), taken = List<Area>()
   for i, sensor in sensors {
     for figure in noise.figures(sensor.points) {
@@ -31,6 +31,7 @@ fn Plane.guides(self, sensors: [Sensor]) -> Html {
     for j in 1..spots.size { taken.append(room_for_line(spots[j - 1], spots[j])) }
   }
 
+  limit_lines = @limit_lines(limits, edit taken)
   lines = guides.map(guide => guide.line())
   var leaders = List<Html>(), texts = List<Html>()
   for guide in guides {
@@ -50,7 +51,7 @@ fn Plane.guides(self, sensors: [Sensor]) -> Html {
     <clipPath id="frame"><rect x="{px(left)}" y="{px(top)}" width="{px(right - left)}" height="{px(bottom - top)}"/></clipPath>
     <g clip-path="url(#frame)" fill="none">
     {lines}{leaders}</g>
-    {texts}
+    {limit_lines}{texts}
     """
 }
 

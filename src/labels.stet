@@ -17,6 +17,11 @@ pub fn Area.nearest(self, spot: Spot) -> Spot {
   Spot { x: spot.x.clamp(@left, @right), y: spot.y.clamp(@top, @bottom) }
 }
 
+pub fn Area.distance_to(self, spot: Spot) -> F64 {
+  edge = @nearest(spot)
+  (edge.x - spot.x).hypot(edge.y - spot.y)
+}
+
 fn Area.overlaps(self, other: Area) -> Bool {
   @left < other.right and other.left < @right and @top < other.bottom and other.top < @bottom
 }
@@ -54,7 +59,5 @@ pub fn place(anchor: Spot, width: F64, height: F64, frame: Area, taken: [Area]) 
 
 // Mostly the distance to the anchor, but among near places a centered one is better.
 fn awkwardness(area: Area, anchor: Spot) -> F64 {
-  edge = area.nearest(anchor)
-  (edge.x - anchor.x).hypot(edge.y - anchor.y)
-    + 0.1 * ((area.left + area.right) / 2.0 - anchor.x).abs()
+  area.distance_to(anchor) + 0.1 * ((area.left + area.right) / 2.0 - anchor.x).abs()
 }

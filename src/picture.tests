@@ -96,7 +96,7 @@ pub fn Picture.new(svg: Str) -> Picture {
 
   var columns = List<F64>(), rows = List<F64>(), below = List<Mark>(), beside = List<Mark>()
   for element in elements {
-    if element.name == "path" and element.corners() is [from, to] {
+    if element.name == "path" and element.get("class") == "" and element.corners() is [from, to] {
       if (from.y, to.y) == (top_left.y, bottom_right.y) and from.x == to.x { columns.push(from.x) }
       if (from.x, to.x) == (top_left.x, bottom_right.x)
           and from.y == to.y
@@ -127,6 +127,10 @@ pub fn Picture.at(self, tau: F64, deviation: F64) -> Pixel {
 
 pub fn Picture.is_in_frame(self, pixel: Pixel) -> Bool {
   @top_left.x <= pixel.x <= @bottom_right.x and @top_left.y <= pixel.y <= @bottom_right.y
+}
+
+pub fn Picture.all_of(self, class: Str) -> List<Element> {
+  @elements.filter(element => element.get("class") == class)
 }
 
 // The only text that says this.

@@ -12,3 +12,10 @@ awk 'BEGIN {
 
 timeout 40 "$PROGRAM" plot tray.csv -o tray.svg
 [ "$(grep -c 'class="curve"' tray.svg)" = 600 ]
+
+# Some of them fail. The limits are labeled all the same.
+code=0
+timeout 40 "$PROGRAM" plot tray.csv --max-white 100 --max-bias 3000 --max-walk 50000 -o tray.svg || code=$?
+[ $code = 3 ]
+[ "$(grep -c 'class="limit-label"' tray.svg)" = 3 ]
+[ "$(grep -Ec '>(pass|unsure|fail)</text>' tray.svg)" = 1800 ]

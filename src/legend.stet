@@ -95,7 +95,8 @@ table verdict_color(verdict: verdicts.Verdict) -> Str {
 
 fn findings(sensor: Sensor) -> List<Cell> {
   best = sensor.best_point() else return [Cell { main: "too few pairs for any point" }]
-  if sensor.is_stuck() { return [Cell { main: "the readings never change" }] }
+  stuck = Cell { main: "the readings never change" }
+  if sensor.is_stuck() and not sensor.points.any(is_drawable) { return [stuck] }
   var cells = Kind.all.map(kind => match noise.evidence(sensor.points, kind) {
     :figure(figure) => Cell {
       main: report.quote(figure),
@@ -104,6 +105,9 @@ fn findings(sensor: Sensor) -> List<Cell> {
     :ceiling(ceiling) => Cell { main: "not seen", detail: report.at_most(ceiling, kind) }
     :missing => Cell { main: "not seen" }
   })
+
+  // Changes that are too small to square can still add up to a curve, whose ceilings are reported.
+  if sensor.is_stuck() { return cells + [stuck] }
 
   outlook = if sensor.rises_after(best) { "" } else { " or more" }
   cells.push(Cell {

@@ -1,6 +1,7 @@
 // These tests run the real main on a simulated machine.
 import sim
 import server/scenarios { CommandResult, check_all_or_nothing, read_file, run_command, write_file }
+import ./agreement { expect_agreement }
 import ./samples
 
 // Its readings alternate, and jump by 100 during a pause.
@@ -781,5 +782,44 @@ test "a refusal still exits with 1, and gives no verdicts" with scenarios {
       result = run_command("{command} a.csv {rest} --max-white {limit}")
       expect result.exit_code == 1 and result.stdout == ""
     }
+  })
+}
+
+// A number from 0.001 to 1000, in tenths of a decade.
+type Level = Int where -30 <= it <= 30
+
+fn amount(level: Level) -> F64 { 10.0.pow(F64(level) / 10.0) }
+
+test "the list, the report and the plot agree with each other, and with a model" (
+  noises: [Level; 3],
+  limits: [Level; 3],
+  seed: u8,
+  is_fast: Bool,
+) with scenarios {
+  noise = "--white {amount(noises[0]) / 60.0} --bias {amount(noises[1])} --walk {amount(noises[2]) * 60.0}"
+  timing = if is_fast { "--hours 0.005 --rate 20" } else { "--hours 0.2 --rate 0.5" }
+  with_tool(() => {
+    expect run_command("simulate {noise} {timing} --seed {seed} -o made.csv") == CommandResult {}
+    expect_agreement(
+      "made.csv",
+      "--max-white {amount(limits[0]) / 60.0} --max-bias {amount(limits[1])} --max-walk {amount(limits[2]) * 60.0}",
+    )
+  })
+}
+
+test "they agree on sensors that are stuck, short or filtered too" with scenarios {
+  files = each("a.csv c.csv --unit deg/h", "b.csv --rate 1", "d.csv --rate 10", "d.csv --rate 1000")
+  limits = each(
+    "--max-white 0.2 --max-bias 12 --max-walk 400",
+    "--max-white 1e9 --max-bias 1e9 --max-walk 1e9",
+  )
+  with_lot(() => expect_agreement(files, limits))
+}
+
+// The square of one step underflows, but that of a longer average doesn't.
+test "they agree on a sensor that's called stuck, though it has a ceiling" with scenarios {
+  with_tool(() => {
+    write_file("a.csv", csv_file("x", List.filled_by(400, row => "{row}e-163").join(" ")))
+    expect_agreement("a.csv --rate 1 --unit deg/h", "--max-white 1 --max-bias 1 --max-walk 1")
   })
 }

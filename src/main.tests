@@ -368,6 +368,16 @@ test "damage before a cut line is still refused" with scenarios {
   })
 }
 
+test "a file that's cut after a line break inside a quoted cell is refused" with scenarios {
+  rest = each("", "more", "more\"")
+  with_tool(() => {
+    write_file("a.csv", "time,z,note\n0,1,\n1,3,\n2,1,\"one line\n{rest}")
+    result = run_command("points a.csv -c z --min-pairs 1")
+    expect result.exit_code == 1 and result.stdout == ""
+    expect result.stderr.contains("a.csv: line 4: a quote")
+  })
+}
+
 test "a byte-order mark isn't part of the first line" with scenarios {
   with_tool(() => {
     expected = run_command("points a.csv --min-pairs 1")

@@ -20,3 +20,15 @@ awk -F, 'NR > 1 && ($7 != 2874000 - 2 * (2 * $3 - 1) || $8 < 5) { bad = 1 } END 
 "$PROGRAM" plot whole.csv cut.csv -o plot.svg
 python3 -c 'import xml.dom.minidom; xml.dom.minidom.parse("plot.svg")'
 [ "$(grep -c 'class="guide"' plot.svg)" = 4 ]
+
+# The bias instability has only a ceiling, of about 26 °/h. The whole output is saved for any verdict.
+for trial in 0:40 4:10; do
+  for command in figures report plot; do
+    code=0
+    "$PROGRAM" $command cut.csv --max-white 0.5 --max-bias "${trial#*:}" -o $command.out || code=$?
+    [ $code = "${trial%:*}" ]
+  done
+done
+grep -Eq '^cut,bias,deg/h,,,,,,2[0-9.]+,10,unsure$' figures.out
+[ "$(tail -n 1 report.out)" = 'unsure: bias instability, limit 10 °/h' ]
+python3 -c 'import xml.dom.minidom; xml.dom.minidom.parse("plot.out")'

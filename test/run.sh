@@ -72,3 +72,8 @@ for contents in /dev/null expected; do
     done
   done
 done
+
+# Output that's lost gives no verdict.
+code=0
+"$PROGRAM" figures gyro.csv --max-bias 1 > /dev/full 2> err || code=$?
+[ $code = 1 ]

@@ -183,7 +183,39 @@ pub fn figures(points: [Point]) -> List<Figure> {
   found
 }
 
+// The value of the kind's line through the top of the point's band.
+pub spec fn read_through(point: Point, kind: Kind) -> F64 {
+  match kind {
+    :white => point.high * (1.0 / point.tau).pow(-0.5) * (1.0 / 60.0)
+    :bias => point.high * (1.0 / point.tau).pow(0.0) * (1.0 / 0.664)
+    :walk => point.high * (3.0 / point.tau).pow(0.5) * 60.0
+  }
+}
+
+// Whether the value is read from a point that isn't zero, and no such point gives a lower one.
+spec fn is_lowest(value: F64, points: [Point], kind: Kind) -> Bool {
+  (any point in points {
+    point.deviation > 0.0 and identical(value, read_through(point, kind))
+  })
+    and every point in points {
+      not (point.deviation > 0.0 and read_through(point, kind) < value)
+    }
+}
+
+// The points that a ceiling may be read from, which are those where drift is sought.
+pub spec fn settled_points(points: [Point]) -> [Point] {
+  points[start_for(:bias, figures(points), points)..]
+}
+
 pub fn evidence(points: [Point], kind: Kind) -> Evidence {
+  claim (result is :figure(_)) == any figure in figures(points) { figure.kind == kind }
+  claim match result {
+    :figure(shown) => shown.kind == kind
+      and any figure in figures(points) { identical(figure, shown) }
+    :ceiling(value) => is_lowest(value, settled_points(points), kind)
+    :missing => every point in settled_points(points) { not point.deviation > 0.0 }
+  }
+
   found = figures(points)
   if found.first_where(figure => figure.kind == kind) is some(figure) { return :figure(figure) }
 
@@ -196,6 +228,11 @@ pub fn evidence(points: [Point], kind: Kind) -> Evidence {
 
 // Other noise can only add to a curve, so this kind's line has to pass under the top of every band.
 fn ceiling(points: [Point], kind: Kind) -> F64? {
+  claim if result is some(value) { is_lowest(value, points, kind) }
+  claim if result is none {
+    every point in points { not point.deviation > 0.0 }
+  }
+
   points
     .filter(point => point.deviation > 0.0)
     .map(point => point.high * (kind.read_at / point.tau).pow(kind.slope) * kind.scale)

@@ -2,6 +2,7 @@
 
 `allan` plots the overlapping Allan deviation of motionless gyroscopes. It shows how long averaging
 helps each one, and reads its white noise, bias instability and random walk from the curve's slopes.
+It can also judge each one against a data sheet's limits.
 
 ## Try it
 
@@ -16,11 +17,51 @@ helps each one, and reads its white noise, bias instability and random walk from
     ./allan points unit-a.csv -o points.csv
 
 `plot` overlays the sensors, with 95% bands, fitted guides and their values. Hover over a point in a
-browser to see its pairs. `report` prints the points and the figures, and `points` lists the points
-as CSV. `./allan plot --help` lists the options.
+browser to see its pairs. `report` prints the points and the figures, and `points` and `figures`
+list them as CSV. `./allan plot --help` lists the options.
 
-`-o` only replaces an empty file or an earlier plot, report or list of points. Any other file may be
-a recording, so you have to remove it yourself, even if `simulate` made it.
+`-o` only replaces an empty file or an earlier plot, report or list of points or figures. Any other
+file may be a recording, so you have to remove it yourself, even if `simulate` made it.
+
+## Judging a lot
+
+    $ ./allan figures unit-a.csv unit-b.csv unit-c.csv --max-white 0.2 --max-bias 13
+    sensor,noise,unit,value,low,high,from_s,to_s,at_most,limit,verdict
+    unit-a,white,deg/sqrt(h),0.05166523,0.05157091,0.05175992,0.02,0.4,,0.2,pass
+    unit-a,bias,deg/h,5.676481,5.563509,5.794213,1.28,20,,13,pass
+    unit-a,walk,deg/h/sqrt(h),55.07322,46.60886,67.54241,160,1280,,,
+    unit-b,white,deg/sqrt(h),0.1533989,0.1531115,0.1536873,0.02,0.64,,0.2,pass
+    unit-b,bias,deg/h,12.90797,12.31134,13.57433,2,400,,13,unsure
+    unit-b,walk,deg/h/sqrt(h),43.03688,33.6171,60.30686,500,2500,,,
+    unit-c,white,deg/sqrt(h),0.3998218,0.398864,0.4007844,0.02,2.5,,0.2,fail
+    unit-c,bias,deg/h,,,,,,25.69636,13,unsure
+    unit-c,walk,deg/h/sqrt(h),605.7193,572.864,643.0655,8,640,,,
+    $ echo $?
+    3
+
+`figures`, `report` and `plot` take `--max-white` in °/√h, `--max-bias` in °/h and `--max-walk` in
+°/h/√h, whatever the readings' unit. The report ends each sensor's section with its verdicts. The
+plot has them in its table, and draws each limit as a gray, dotted line.
+
+| Verdict | When | Exit code, if it's the worst |
+|-|-|-|
+| `fail` | The readings never change, or the bottom of the figure's scatter is above the limit. | 3 |
+| `pass` | Otherwise, the top of that scatter, or the ceiling (`at_most`), is at or under the limit. | 0 |
+| `unsure` | The limit is within the scatter or under the ceiling, or there's no evidence. | 4 |
+
+The whole output is printed or saved whatever the verdicts are. A refusal exits with 1 and a bad
+option with 2, with no verdicts. That includes a `plot` with no point to draw.
+
+### Where a verdict can mislead
+
+- **A figure reads high where noises overlap,** so a good sensor can fail. `unit-a` has a true bias
+  instability of 5 °/h, and fails a limit of 5.5.
+- **Scatter can put a ceiling too low,** since it's the lowest of many. In 100 eight-hour runs with
+  a random walk of 10 °/h/√h, 5 got a ceiling under 10, and one got 6.6.
+- **So can a slow filter.** With a time constant of 10 s, white noise of 0.3 °/√h got a ceiling of
+  0.03, and passed a limit of 0.2. A filter can lower a figure too, so record without one if you can.
+- **A sensor that sticks partway isn't called stuck,** and looks quieter. `unit-c` passes
+  `--max-white 0.2` if its readings freeze after the first tenth.
 
 ## Your own recordings
 
@@ -44,7 +85,8 @@ a sensor.
 - An empty or NaN cell, or a skip in the time, is a gap.
 - A last line with no line ending is left out, since a stopped logger may have cut it short. Unless
   it's blank, a warning gives its number. Some editors and tools, such as `cut`, add the missing
-  ending, so remove that line if you use one.
+  ending, so remove that line if you use one. A file that's cut after a line break inside a quoted
+  cell is refused.
 
 Twelve hours at 1 kHz, which is 43 million rows, takes about 9 seconds and 1.4 GB of memory.
 
@@ -80,6 +122,11 @@ Stamps can't always be judged, so check the rate and the number of gaps that are
 figure's ± only covers scatter. Where another kind of noise overlaps its stretch, it reads high: the
 first unit above gets 5.68 °/h for a true 5.
 
+A kind of noise that's not seen gets a *ceiling*, as in `(at most 25.7 °/h)`. That's the lowest value
+read from a line of its slope through the top of one point's band. It isn't a figure, and the true
+noise may be far less. Only points where drift is sought count (see below), and none that's zero. If
+that leaves no point, there's no ceiling.
+
 A sensor's filter makes a rise or a shelf at the start of the curve. So flat and rising stretches are
 sought only from the start of the white one or, if there's none, among the points at 1 s or later. A
 slower filter can still pass for drift. Scatter in the tail can pass for white noise too, and then
@@ -100,14 +147,19 @@ Each proof stops somewhere, and what's past that is only tested.
 | A point's deviation is made of one squared difference for each of those pairs, and nothing else. No reading from the other side of a gap has any effect on a difference. | That this difference, which is updated from one pair to the next, is that of the two averages. The factors for units, and the bands. |
 | Of the averaging lengths that are tried, one gets a point exactly when it has enough disjoint pairs. | Which lengths are tried. |
 | A noise figure comes only from a stretch that's long enough and holds its slope. It's the earliest such stretch, at its full length, and the value is read from that stretch's points alone. A kind of noise has no figure only if it has no such stretch. (A flat or rising one doesn't count if it starts before the white noise or, where there's none, before 1 s.) | The fit that turns those points into a value, and what's printed or drawn for it. |
+| Only a kind of noise with no figure gets a ceiling. It's the lowest value read through the top of a band, among the points that count, and there's none only if no point counts. | That the formula is the textbook's, the bands, and how often a ceiling is under the true noise. |
+| Each verdict follows the table above. A sensor passes only if it has points, the first isn't zero, and its own figure or one of its own bands is within the limit. Raising a limit never makes a verdict worse. | Reading the limits, and that the list, the report and the plot show the same figures, ceilings and verdicts, with the same numbers as they have without limits. |
+| The exit code that's worked out from the verdicts is 3 if any is `fail`, else 4 if any is `unsure`, and else 0. | That each command exits with it, and only after its whole output is written. |
 | A file is only changed by a save. If the name was free, the save is of the kind that fails when it has been taken since. If a file has the name, it first has to pass as replaceable. `/dev/stdout`, `/dev/fd/1` and `/dev/stderr` are written without a check. | Telling a result from a recording, which goes by how the file starts and whether it's open for writing, and checking again when the output is ready. Where a file or a link already had the name, a recording that takes its place between that last check and the end of the save would still be replaced. |
 
 The tests compare:
 - the deviations with NIST's published test sets, and with a model that tries every pair, from the
   CSV file to what `points` prints
-- the bands and the figures with simulated sensors whose noise is known
+- the bands, the figures and the ceilings with simulated sensors whose noise is known
+- the ceilings and the verdicts with a model that works from what `points` and `figures` print
 - the plot with its own axes. It's read back from the SVG, and each dot, curve, band and guide has to
-  be within half a pixel of its place, in its sensor's color. The labels and the table are read too.
+  be within half a pixel of its place, in its sensor's color. So does each limit, in gray. The labels
+  and the table are read too.
 
 Refusing a damaged recording, leaving out a cut last line and choosing the best averaging time are
 only tested too. The program hasn't been tried on a real gyroscope's recording.

@@ -148,7 +148,7 @@ Each proof stops somewhere, and what's past that is only tested.
 | Of the averaging lengths that are tried, one gets a point exactly when it has enough disjoint pairs. | Which lengths are tried. |
 | A noise figure comes only from a stretch that's long enough and holds its slope. It's the earliest such stretch, at its full length, and the value is read from that stretch's points alone. A kind of noise has no figure only if it has no such stretch. (A flat or rising one doesn't count if it starts before the white noise or, where there's none, before 1 s.) | The fit that turns those points into a value, and what's printed or drawn for it. |
 | Only a kind of noise with no figure gets a ceiling. It's the lowest value read through the top of a band, among the points that count, and there's none only if no point counts. | That the formula is the textbook's, the bands, and how often a ceiling is under the true noise. |
-| Each verdict follows the table above. A sensor passes only if it has points, the first isn't zero, and its own figure or one of its own bands is within the limit. Raising a limit never makes a verdict worse. | Reading the limits, and that the list, the report and the plot show the same figures, ceilings and verdicts, with the same numbers as they have without limits. |
+| Each verdict follows the table in "Judging a lot", where readings that never change are those whose first point is zero. A sensor passes only if it has points, and its own figure or one of its own bands is within the limit. Raising a limit never makes a verdict worse. | Reading the limits, and that the list, the report and the plot show the same figures, ceilings and verdicts, with the same numbers as they have without limits. |
 | The exit code that's worked out from the verdicts is 3 if any is `fail`, else 4 if any is `unsure`, and else 0. | That each command exits with it, and only after its whole output is written. |
 | A file is only changed by a save. If the name was free, the save is of the kind that fails when it has been taken since. If a file has the name, it first has to pass as replaceable. `/dev/stdout`, `/dev/fd/1` and `/dev/stderr` are written without a check. | Telling a result from a recording, which goes by how the file starts and whether it's open for writing, and checking again when the output is ready. Where a file or a link already had the name, a recording that takes its place between that last check and the end of the save would still be replaced. |
 

@@ -1,9 +1,7 @@
 # Notes
 
 ## Open questions about the spec
-- **Should a sensor fail if it's stuck for only part of its recording?** Rule 9 says that a stuck
-  sensor never passes, but the ticket goes by the report's "The readings never change", which takes
-  the whole recording. One that dies partway has a lower curve, and is judged by that, so it can pass.
+None.
 
 ## Rules that must always hold
 1. No average spans a gap in my recording. That includes any that my time stamps show, with or
@@ -20,6 +18,12 @@
    stuck sensor never passes, and exit code 0 means that every verdict is a pass.
 10. Limits change no point, figure or ceiling, and raising one never makes a verdict worse.
 11. The list, the report and the plot agree on every figure, ceiling and verdict.
+12. The value of a skipped reading changes no point, figure or verdict.
+13. No reading outside my ranges is skipped, and without `--skip` none is, and no output mentions it.
+
+**Known fault, against rule 9:** a sensor that sticks partway through its recording can pass, since
+it's only called stuck if its readings never change. The owner has settled that it shouldn't pass,
+and left that for a later ticket.
 
 ## Other rules
 - "Several units" are several sensors, and not several units of measure.
@@ -44,6 +48,19 @@
   isn't reached if an earlier line gets the file refused.
 - Numbers over 1e100, and time steps under 1e-100 s, are refused so that nothing overflows.
 - Missing readings at the start or the end of a recording don't count as gaps.
+- `--skip FROM:TO` leaves out every sensor's readings from FROM seconds up to, but not including, TO.
+  Seconds count from each file's first row, even if its readings are missing. The whole file is still
+  checked, and still gives the rate.
+- A range needs one colon, at least one number, only finite numbers that aren't negative, and TO
+  above FROM. So `:0` is a bad option, and `0:` skips everything.
+- Without time stamps, each row comes one over `--rate` after the one before. Every blank line after
+  the header is a row there, even one before the first reading.
+- A row within a hundredth of the usual step of FROM or TO counts as on it. That's stretched by a
+  millionth, so that rounding doesn't lose a row that's exactly so far off. One that's on both is kept.
+- A skipped reading is treated as a missing one. So no average spans it, and a skip between readings
+  that remain counts as one gap, with any gaps that it covers or touches. A range with no row is no gap.
+- With `--skip`, a sensor's heading counts the readings that remain, and ends with how many were
+  skipped, even 0. Missing readings are in neither count.
 - Averaging lengths are round numbers of readings, about ten to a decade.
 - A point reports every pair that it used, but is kept only if 5 of them share no reading.
 - A stretch covers a factor of 5 in averaging time, or 10 if it's flat. It's within 0.1 of its slope

@@ -10,6 +10,7 @@ import ./numbers
 import ./output
 import ./recording { Recording }
 import ./report
+import ./skips
 import ./synthetic
 import ./verdicts { Limits }
 
@@ -33,6 +34,7 @@ data Options {
   time: Text?,  // the column of time stamps, if its name doesn't say so
   time_unit: recording.TimeUnit?,  // what the time stamps count, if not seconds
   rate: recording.Rate?,  // samples a second; any time stamps still show the gaps
+  skips: List<skips.Range>,  // leave out these seconds from each file's start, as in 60:90 or :1800
   min_pairs: allan.MinPairs = 5,  // leave off points with fewer pairs that share no reading
 }
 
@@ -57,7 +59,8 @@ Options is cli.Cli {
   unit as "--unit",
   time as "--time NAME",
   time_unit as "--time-unit",
-  rate as "--rate HZ"
+  rate as "--rate HZ",
+  skips as "--skip FROM:TO"
 }
 
 data Refusal { message: Text }
@@ -85,6 +88,7 @@ fn read_recording(file: cli.File, options: Options) -> Recording {
     time_column: options.time,
     time_unit: options.time_unit,
     rate: options.rate,
+    skips: options.skips,
   })
 
   {

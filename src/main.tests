@@ -833,3 +833,94 @@ test "they agree on a sensor that's called stuck, though it has a ceiling" with 
     expect_agreement("a.csv --rate 1 --unit deg/h", "--max-white 1 --max-bias 1 --max-walk 1")
   })
 }
+
+test "a skipped warm-up is in no point, and seconds count from the first row" with scenarios {
+  with_tool(() => {
+    write_file("a.csv", csv_file("time,z (deg/h)", samples.short_warm_up))
+    expect run_command("points a.csv --skip :2") == listed("""
+      a,0.5,1,12.58759,9.125421,20.27914,19,10
+      a,1,2,10.89455,7.415958,20.4401,17,5
+      """)
+  })
+}
+
+test "figures and verdicts come from the readings that remain" with scenarios {
+  with_tool(() => {
+    write_file("w.csv", csv_file("time,z (deg/h)", samples.long_warm_up))
+    expect run_command("figures w.csv --max-white 0.27").exit_code == 4
+    expect run_command("figures w.csv --skip :15 --max-white 0.27") == CommandResult {
+      stdout: figures_list("""
+        w,white,deg/sqrt(h),0.1727265,0.1439334,0.2166254,0.5,3,,0.27,pass
+        w,bias,deg/h,,,,,,9.015983,,
+        w,walk,deg/h/sqrt(h),,,,,,253.9905,,
+        """),
+    }
+
+    expect_agreement("w.csv --skip :15", "--max-white 0.27 --max-bias 5 --max-walk 300")
+  })
+}
+
+test "each file has its own start and its own unit of time" with scenarios {
+  in_seconds = """
+    1000,400 1000.1,300 1000.2,200 1000.3,-18 1000.4,-17 1000.5,10 1000.6,-34 1000.7,-2 1000.8,-34
+    1000.9,17 1001,3 1001.1,20 1001.2,-8 1001.3,6 1001.4,-4 1001.5,300 1001.6,-500
+    """
+  in_milliseconds = """
+    52000,400 52100,300 52200,200 52300,7 52400,-27 52500,-12 52600,1 52700,22 52800,0 52900,-25
+    53000,5 53100,-18 53200,18 53300,-4 53400,27 53500,300 53600,-500 53700,100
+    """
+  with_tool(() => {
+    write_file("c.csv", csv_file("time,z", in_seconds))
+    write_file("d.csv", csv_file("time_ms,z", in_milliseconds))
+    expect run_command("points c.csv d.csv --skip :0.3 --skip 1.5:99 --unit deg/h") == listed("""
+      c,0.1,1,20.0907,13.4795,39.21071,11,6
+      d,0.1,1,18.17841,12.19648,35.47851,11,6
+      """)
+  })
+}
+
+test "a sensor fails if what remains is stuck, and is unsure if nothing remains" with scenarios {
+  stuck =
+    "0,-14 1,3 2,19 3,23 4,18 5,1 6,7 7,7 8,7 9,7 10,7 11,7 12,7 13,7 14,7 15,7 16,7 17,7 18,7 19,7"
+  brief = "0,-14 0.5,-7 1,-9 1.5,-5 2,11 2.5,-26 3,-5 3.5,-7 4,-13 4.5,-2 5,0 5.5,37"
+  with_tool(() => {
+    write_file("g.csv", csv_file("time,z (deg/h)", stuck))
+    write_file("h.csv", csv_file("time,z (deg/h)", brief))
+    expect run_command("figures g.csv h.csv --skip :6 --max-bias 500") == CommandResult {
+      exit_code: 3,
+      stdout: figures_list("""
+        g,white,deg/sqrt(h),,,,,,,,
+        g,bias,deg/h,,,,,,,500,fail
+        g,walk,deg/h/sqrt(h),,,,,,,,
+        h,white,deg/sqrt(h),,,,,,,,
+        h,bias,deg/h,,,,,,,500,unsure
+        h,walk,deg/h/sqrt(h),,,,,,,,
+        """),
+    }
+
+    expect run_command("plot g.csv h.csv --skip 0:")
+      == refused("no point has enough pairs and a deviation above zero")
+  })
+}
+
+test "damage is refused even where it's skipped" with scenarios {
+  (row, reason) = each(
+    ("100.5,booting", "the z (deg/h) cell isn't a number"),
+    ("100.5,1e300", "the z (deg/h) cell is too large"),
+    ("100,500", "the time isn't later than the row before"),
+  )
+  with_tool(() => {
+    write_file("a.csv", csv_file("time,z (deg/h)", samples.short_warm_up.replace("100.5,500", row)))
+    expect run_command("report a.csv --skip :2") == refused("a.csv: line 3: {reason}")
+  })
+}
+
+test "a bad range is a bad option, even beside a good one" with scenarios {
+  command = each("plot", "report", "points", "figures")
+  with_lot(() => {
+    for range in ["5:5", "5:4", ":0", ":", "5", "1:2:3", "-1:5", "1:inf", "nan:", "1e999:"] {
+      expect_bad_option("{command} a.csv --skip {range}", "--skip")
+      expect_bad_option("{command} a.csv --skip={range} --skip :2", "--skip")
+    }
+  })
+}

@@ -1,5 +1,6 @@
 // Reads a recording from CSV, a line at a time: a header, and then a row for each sample.
 import csv
+import ./skips
 import ./timing
 
 // Within these sizes, nothing that's worked out from a recording can overflow.
@@ -24,9 +25,10 @@ pub data Layout {
   time_column: Text? = none,
   time_unit: TimeUnit? = none,
   rate: Rate? = none,
+  skips: List<skips.Range> = [],
 }
 
-// A missing reading is a NaN.
+// A missing reading is a NaN, and so is one that's skipped.
 pub data Column { name: Text, readings: List<F64> }
 
 // `interval` is the seconds between rows, and `follows_gap` has an entry for each row.
@@ -71,7 +73,35 @@ pub fn Reader.add_line(edit self, line: [u8]) {
 pub fn Reader.finish(take self) -> Recording {
   @accept(@rows.end())
   plan = @plan else fail Invalid { reason: "there are no rows of readings" }
-  assembled(plan.timebase, @times, take @columns)
+  whole = assembled(plan.timebase, @times, take @columns)
+  after_skips(whole, @layout.skips, plan.timebase, @times)
+}
+
+// The rate and the gaps stay those of the whole file.
+fn after_skips(
+  take recording: Recording,
+  ranges: [skips.Range],
+  timebase: Timebase,
+  times: [F64],
+) -> Recording {
+  if ranges.is_empty() { return recording }
+
+  seconds = match timebase {
+    :stamps(_, unit, _) => times.map(time => (time - times[0]) * unit.seconds)
+    :steady(rate) => List.filled_by(recording.follows_gap.size, row => F64(row) / rate)
+  }
+
+  is_skipped = skips.find_rows(ranges, seconds, recording.interval)
+  for edit column in recording.columns { column.leave_out(is_skipped) }
+  recording
+}
+
+fn Column.leave_out(edit self, is_skipped: [Bool]) {
+  require is_skipped.size == @readings.size
+
+  for row, edit reading in @readings {
+    if is_skipped[row] { reading = F64.nan() }
+  }
 }
 
 fn assembled(timebase: Timebase, times: [F64], take columns: List<Column>) -> Recording {

@@ -236,3 +236,33 @@ test "a damaged file is refused or read whole" (position: u8, new_byte: u8?) {
   expect recording.interval > 0.0
   expect recording.columns.all(column => column.readings.size == recording.follows_gap.size)
 }
+
+fn skipping(ranges: Str, rate: Rate? = none) -> Layout {
+  skipped = ranges.words().map(text => skips.Range.read(text) else panic("{text} isn't a range"))
+  Layout { rate, skips: skipped }
+}
+
+test "a range is in seconds from the first row, whatever the stamps count" {
+  (unit, seconds) =
+    each(("s", 1.0), ("ms", 1e-3), ("us", 1e-6), ("ns", 1e-9), ("min", 60.0), ("h", 3600.0))
+  (start, rate) = (each(0.0, -0.25, 1799447075.3), each(none, Rate.of(10.0)))
+  rows = [0, 1, 2, 3, 7, 8, 9].map(tick => "{(start + F64(tick) / 10.0) / seconds},{tick}")
+  expect shown(parse("t_{unit},x\n{rows.join("\n")}", skipping("0.1:0.3 0.5:0.8 0.9:", rate)))
+    == ["x [0, NaN, NaN, 3, NaN, 8, NaN]"]
+}
+
+test "a stamp that's 1 ms early at 10 Hz is on a range's end" {
+  tick = each(1..40)
+  rows = List.filled_by(42, row => "{5000 + 100 * row - if row == tick { 1 } else { 0 }},1")
+  readings = parse("t_ms,x\n{rows.join("\n")}", skipping(":{F64(tick) / 10.0}")).columns[0].readings
+  expect readings.count(reading => reading.is_nan()) == tick
+}
+
+test "the rate and the gaps come from the whole file" {
+  text = "t,x\n0,1\n1,2\n2,3\n3,4\n4.25,5\n5.5,6\n9,7"
+  (whole, rest) = (parse(text), parse(text, skipping(":3")))
+  expect rest.interval == 1.1 and rest.follows_gap == whole.follows_gap
+
+  riddled = List.filled_by(40, row => "{row + min(row, 11)},1")
+  expect refusal("t,x\n{riddled.join("\n")}", skipping(":30")).contains("11 gaps in 39 steps")
+}

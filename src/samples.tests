@@ -47,3 +47,27 @@ pub const filtered = """
   -32 8 12 18 -8 -15 -46 -71 -86 -62 -34 -35 -36 -35 -33 -53 -37 -20 -5 69 86 104 62 87 66 22 -8
   -47 -96 -92 -63 -44 -40 -18 -22 -42 -24 -37 -64 -57 -57 -79 -87 -90
   """
+
+// Times and readings in deg/h. The first two seconds are a warm-up.
+pub const short_warm_up = """
+  100,900 100.5,500 101,250 101.5,120 102,19 102.5,22 103,1 103.5,-11 104,-16 104.5,0 105,-15
+  105.5,-22 106,3 106.5,2 107,8 107.5,-14 108,0 108.5,-1 109,-23 109.5,8 110,5 110.5,36 111,3
+  111.5,-2
+  """
+
+// The same, with a warm-up of about 15 seconds, which hides the white noise.
+pub const long_warm_up = """
+  0,3001 0.5,2157 1,1533 1.5,1109 2,805 2.5,573 3,429 3.5,278 4,209 4.5,138 5,95 5.5,74 6,58 6.5,45
+  7,36 7.5,54 8,27 8.5,-14 9,10 9.5,-4 10,-4 10.5,23 11,-1 11.5,-28 12,6 12.5,-3 13,-17 13.5,-14
+  14,-9 14.5,0 15,-6 15.5,1 16,28 16.5,-12 17,-12 17.5,-4 18,16 18.5,-11 19,22 19.5,-20 20,-15
+  20.5,-1 21,-13 21.5,-9 22,7 22.5,11 23,2 23.5,-4 24,20 24.5,6 25,-4 25.5,18 26,-14 26.5,2 27,10
+  27.5,0 28,-9 28.5,5 29,-8 29.5,-9 30,-15 30.5,20 31,-8 31.5,17 32,6 32.5,-4 33,10 33.5,4 34,2
+  34.5,-21 35,1 35.5,13 36,7 36.5,15 37,22 37.5,6 38,30 38.5,-23 39,-4 39.5,-38 40,12 40.5,1 41,25
+  41.5,-5 42,-30 42.5,19 43,-20 43.5,-19 44,-3 44.5,9 45,-8 45.5,3 46,-28 46.5,26 47,-1 47.5,2 48,9
+  48.5,3 49,3 49.5,-14 50,-2 50.5,7 51,16 51.5,-2 52,1 52.5,5 53,9 53.5,3 54,-4 54.5,-8 55,17 55.5,4
+  56,0 56.5,52 57,13 57.5,13 58,2 58.5,-15 59,17 59.5,-1 60,1 60.5,15 61,15 61.5,4 62,0 62.5,31 63,9
+  63.5,-15 64,11 64.5,2 65,0 65.5,10 66,4 66.5,30 67,3 67.5,4 68,17 68.5,-8 69,15 69.5,-1 70,18
+  70.5,-13 71,6 71.5,-24 72,-7 72.5,0 73,7 73.5,30 74,28 74.5,-20 75,-11 75.5,19 76,7 76.5,-20 77,7
+  77.5,-17 78,-13 78.5,-19 79,-4 79.5,34 80,6 80.5,-2 81,38 81.5,-7 82,-2 82.5,-4 83,6 83.5,-5 84,22
+  84.5,-4
+  """

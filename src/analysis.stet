@@ -43,7 +43,14 @@ pub data Point {
   disjoint_pairs: Int,
 }
 
-pub data Sensor { name: Text, interval: F64, readings: Int, gaps: Int, points: List<Point> }
+pub data Sensor {
+  name: Text,
+  interval: F64,
+  readings: Int,
+  gaps: Int,
+  skipped: Int? = none,  // It's none if the user gave no range to skip.
+  points: List<Point>,
+}
 
 pub fn analyze(
   take name: Text,
@@ -87,6 +94,7 @@ pub fn analyze(
     interval: source.interval,
     readings: all_runs.sum(run => run.size()),
     gaps: max(all_runs.size - 1, 0),
+    skipped: column.skipped,
     points,
   }
 }

@@ -2,6 +2,7 @@
 import sim
 import server/scenarios { CommandResult, check_all_or_nothing, read_file, run_command, write_file }
 import ./agreement { expect_agreement }
+import ./picture { Picture }
 import ./samples
 
 // Its readings alternate, and jump by 100 during a pause.
@@ -921,6 +922,108 @@ test "a bad range is a bad option, even beside a good one" with scenarios {
     for range in ["5:5", "5:4", ":0", ":", "5", "1:2:3", "-1:5", "1:inf", "nan:", "1e999:"] {
       expect_bad_option("{command} a.csv --skip {range}", "--skip")
       expect_bad_option("{command} a.csv --skip={range} --skip :2", "--skip")
+    }
+  })
+}
+
+test "a heading counts what remains and what's skipped, but not what's missing" with scenarios {
+  rows = """
+    0,700,1 1,-10, 2,6, 3,2,15 4,13,-4 5,-21,-4 6,-6,28 7,-11,2 8,-16,-1 9,-13,11 10,-8,17 11,-4,0
+    12,-14,9 13,6,-15 14,-8,-6 15,-48,-7 16,18,-20 17,-6,-23 18,-11,-24 19,4,-4 20,3,-3 21,1,-5
+    22,-13,1 23,3,-20 24,-23,-1 25,22,4 26,-800,11 27,-3,-13 28,0, 29,3,-30
+    """
+  with_tool(() => {
+    write_file("b.csv", csv_file("time,x,y", rows))
+    expect run_command("report b.csv --skip 26: --skip 2:5 --skip 0:3 --unit deg/h")
+      == CommandResult {
+        stdout: """
+          x: 21 readings at 1 Hz, 0 gaps, 9 skipped
+
+          τ (s)  deviation (°/h)  95% from     to  pairs  disjoint
+              1            16.55     12.08  26.28     20        10
+              2            8.495     5.830  15.60     18         5
+
+          white noise       not seen  (at most 0.368 °/√h)
+          bias instability  not seen  (at most 23.5 °/h)
+          random walk       not seen  (at most 1150 °/h/√h)
+
+          Averaging helps up to about 2 s, where the deviation is 8.49 °/h.
+          The curve doesn't turn up within this recording.
+
+          y: 21 readings at 1 Hz, 0 gaps, 6 skipped
+
+          τ (s)  deviation (°/h)  95% from     to  pairs  disjoint
+              1            10.45     7.623  16.59     20        10
+              2            7.458     5.119  13.69     18         5
+
+          white noise       not seen  (at most 0.276 °/√h)
+          bias instability  not seen  (at most 20.6 °/h)
+          random walk       not seen  (at most 1010 °/h/√h)
+
+          Averaging helps up to about 2 s, where the deviation is 7.46 °/h.
+          The curve doesn't turn up within this recording.
+
+          """,
+      }
+  })
+}
+
+test "without stamps the rate gives the times, and a heading says even 0 skipped" with scenarios {
+  with_tool(() => {
+    write_file("e.csv", csv_file("z", "-4 8 -3 -5 -14 -3 17 6 16 4 6 3 600 -400 300"))
+    write_file("f.csv", csv_file("z", "6 38 16 17 10 6 10 0 -10 -13 -17 5"))
+    expect run_command("report e.csv f.csv --skip 3: --rate 4 --unit deg/h") == CommandResult {
+      stdout: """
+        e: 12 readings at 4 Hz, 0 gaps, 3 skipped
+
+        τ (s)  deviation (°/h)  95% from     to  pairs  disjoint
+         0.25            7.535     5.055  14.71     11         6
+
+        white noise       not seen
+        bias instability  not seen
+        random walk       not seen
+
+        Averaging helps up to about 0.25 s, where the deviation is 7.53 °/h.
+        The curve doesn't turn up within this recording.
+
+        f: 12 readings at 4 Hz, 0 gaps, 0 skipped
+
+        τ (s)  deviation (°/h)  95% from     to  pairs  disjoint
+         0.25            10.22     6.859  19.95     11         6
+
+        white noise       not seen
+        bias instability  not seen
+        random walk       not seen
+
+        Averaging helps up to about 0.25 s, where the deviation is 10.2 °/h.
+        The curve doesn't turn up within this recording.
+
+        """,
+    }
+  })
+}
+
+test "a skip in the middle is one gap, in the report and in the plot's table" with scenarios {
+  (ranges, extent) = each(
+    ("--skip 1:2", "8 readings at 1 Hz, 2 gaps, 1 skipped"),
+    ("--skip 3:61", "7 readings at 1 Hz, 1 gap, 2 skipped"),
+    ("--skip 1.2:1.8 --skip 10:20", "9 readings at 1 Hz, 1 gap, 0 skipped"),
+    ("--skip :60", "5 readings at 1 Hz, 0 gaps, 4 skipped"),
+  )
+  with_tool(() => {
+    expect run_command("report a.csv {ranges}").stdout.lines()[0] == "a: {extent}"
+    plot = Picture(run_command("plot a.csv --min-pairs 1 {ranges}").stdout)
+    expect plot.cell("a", plot.text("a").number("x")) == ["a", extent]
+  })
+}
+
+test "a report on a sensor with nothing left can be saved, and replaced" with scenarios {
+  with_tool(() => {
+    write_file("a.csv", csv_file("z", "1 ".repeat(3600)))
+    for _ in 0..2 {
+      expect run_command("report a.csv --rate 2 --skip 0: -o out") == CommandResult {}
+      expect read_file("out")
+        == "a: 0 readings at 2 Hz, 0 gaps, 3,600 skipped\n\nNo averaging time has enough pairs.\n"
     }
   })
 }

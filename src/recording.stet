@@ -28,8 +28,9 @@ pub data Layout {
   skips: List<skips.Range> = [],
 }
 
-// A missing reading is a NaN, and so is one that's skipped.
-pub data Column { name: Text, readings: List<F64> }
+// A missing reading is a NaN, and so is one that's skipped. `skipped` counts only those, and is
+// none if the user gave no range to skip.
+pub data Column { name: Text, readings: List<F64>, skipped: Int? = none }
 
 // `interval` is the seconds between rows, and `follows_gap` has an entry for each row.
 pub data Recording { interval: F64, follows_gap: List<Bool>, columns: List<Column> }
@@ -99,9 +100,15 @@ fn after_skips(
 fn Column.leave_out(edit self, is_skipped: [Bool]) {
   require is_skipped.size == @readings.size
 
+  var skipped = 0
   for row, edit reading in @readings {
-    if is_skipped[row] { reading = F64.nan() }
+    if is_skipped[row] and not reading.is_nan() {
+      reading = F64.nan()
+      skipped += 1
+    }
   }
+
+  @skipped = skipped
 }
 
 fn assembled(timebase: Timebase, times: [F64], take columns: List<Column>) -> Recording {

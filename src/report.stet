@@ -101,7 +101,7 @@ pub fn is_report(start: [u8]) -> Bool {
   not heading.has('\n') and (has_table or rest.starts_with(no_points))
 }
 
-// As in "720,000 readings at 50 Hz, 2 gaps".
+// As in "720,000 readings at 50 Hz, 2 gaps", or with `--skip`, "… 2 gaps, 3,600 skipped".
 pub fn extent(sensor: Sensor) -> Text {
   readings = if sensor.readings == 1 {
     "1 reading"
@@ -110,7 +110,8 @@ pub fn extent(sensor: Sensor) -> Text {
   }
 
   rate = significant(1.0 / sensor.interval, 4)
-  "{readings} at {rate} Hz, {sensor.gaps.with_noun("gap", "gaps")}"
+  skipped = if sensor.skipped is some(count) { ", {count.with_commas()} skipped" } else { "" }
+  "{readings} at {rate} Hz, {sensor.gaps.with_noun("gap", "gaps")}{skipped}"
 }
 
 fn section(sensor: Sensor) -> Text {

@@ -46,7 +46,8 @@ data Plan { timebase: Timebase, reading_cells: List<Int> }
 pub type Reader {
   layout: Layout,
   rows: csv.LineReader,
-  plan: Plan? = none,  // It's none until the first row.
+  plan: Plan? = none,        // It's none until the first row.
+  leading_blanks: Size = 0,  // The blank lines between the header and that row.
   times: List<F64> = [],
   columns: List<Column> = [],
 }
@@ -59,6 +60,7 @@ pub fn Reader.new(take layout: Layout) -> Reader {
 pub fn Reader.add_line(edit self, line: [u8]) {
   if line.trim().is_empty() and not @rows.is_mid_row() {
     _ = @rows.add_line("\n")
+    if @plan is none and not @rows.names.is_empty() { @leading_blanks += 1 }
 
     // With no time stamps to say otherwise, a blank line may stand for a lost sample.
     if @plan?.timebase is some(:steady(_)) {
@@ -193,7 +195,10 @@ fn Reader.add_row(edit self) {
   if @plan is none {
     names = @rows.names.map(name => Text(name.trim()))
     chosen = plan_for(names, @layout)
-    @columns = chosen.reading_cells.map(cell => Column { name: names[cell], readings: [] })
+
+    // Samples that were lost at the start still take up time, which a range to skip has to count.
+    lost = List.filled(if chosen.timebase is :steady(_) { @leading_blanks } else { 0 }, F64.nan())
+    @columns = chosen.reading_cells.map(cell => Column { name: names[cell], readings: lost })
     @plan = chosen
   }
 

@@ -266,3 +266,15 @@ test "the rate and the gaps come from the whole file" {
   riddled = List.filled_by(40, row => "{row + min(row, 11)},1")
   expect refusal("t,x\n{riddled.join("\n")}", skipping(":30")).contains("11 gaps in 39 steps")
 }
+
+test "without time stamps, blank lines count from the header on, as missing readings do" {
+  (above, missing) = (each("", "\n \n"), each("", " ", "NA"))
+  recording = parse("{above}x\n{missing}\n{missing}\n1\n2\n{missing}\n3", skipping(":3 4:5", 1.0))
+  expect shown(recording) == ["x [NaN, NaN, NaN, 2, NaN, 3]"]
+  expect recording.columns[0].skipped == 1
+}
+
+test "with time stamps a blank line isn't a row, and blank lines alone are no recording" {
+  expect shown(parse("t,x\n\n\n5,\n6,1\n7,2", skipping(":2", 1.0))) == ["x [NaN, NaN, 2]"]
+  expect refusal("x\n\n\n", skipping(":2", 1.0)) == "there are no rows of readings"
+}

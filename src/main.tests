@@ -535,7 +535,22 @@ fn expected_points(name: Str, ticks: [Int?], min_pairs: Int) -> List<(Text, F64)
   points
 }
 
-fn expect_modeled_points(bursts: Bursts, timebase: Timebase, needs_two: Bool) {
+// A range to skip, in eighths of a second, so that its ends fall on rows and between them.
+data Skip { from: Eighths, width: Width? }
+type Eighths = Int where 0 <= it <= 60
+type Width = Int where 1 <= it <= 12
+type Skips = List<Skip> where it.size <= 4
+
+fn Skip.option(self) -> Text {
+  to = if @width is some(width) { "{F64(@from + width) / 8.0}" } else { "" }
+  " --skip {if @from == 0 and to != "" { "" } else { "{F64(@from) / 8.0}" }}:{to}"
+}
+
+fn Skip.holds(self, eighths: Int) -> Bool {
+  eighths >= @from and not (@width is some(width) and eighths >= @from + width)
+}
+
+fn expect_modeled_points(bursts: Bursts, timebase: Timebase, needs_two: Bool, ranges: [Skip] = []) {
   var file = "{timebase.heading}x,y\n", ticks: [List<Int?>; 2] = [[], []]
   for burst in bursts {
     if burst.follows_lost_row {
@@ -558,12 +573,26 @@ fn expect_modeled_points(bursts: Bursts, timebase: Timebase, needs_two: Bool) {
     }
   }
 
+  // Only a file without stamps has a line for a lost row, so only there can it be the first.
+  first_tick = if bursts[0].follows_lost_row and timebase is not :given_rate { 1 } else { 0 }
+  var counts_of_readings = List<(Int, Int)>()
+  for edit column in ticks {
+    whole = column.count(tick => tick is not none)
+    for i, edit tick in column {
+      if ranges.any(range => range.holds(2 * (i - first_tick))) { tick = none }
+    }
+
+    remaining = column.count(tick => tick is not none)
+    counts_of_readings.push((remaining, whole - remaining))
+  }
+
+  options = timebase.options + ranges.map(range => range.option()).join("")
   min_pairs = if needs_two { 2 } else { 1 }
   expected = expected_points("x", ticks[0], min_pairs) + expected_points("y", ticks[1], min_pairs)
   with_tool(() => {
     write_file("made.csv", file)
-    result =
-      run_command("points made.csv --unit deg/h --min-pairs {min_pairs} {timebase.options}".trim())
+    arguments = "made.csv --unit deg/h --min-pairs {min_pairs} {options.trim()}".trim()
+    result = run_command("points {arguments}")
 
     // A file has at most 35 steps, so any 11 gaps are more than 1 in 100.
     lost_rows = bursts[1..].count(burst => burst.follows_lost_row)
@@ -581,6 +610,13 @@ fn expect_modeled_points(bursts: Bursts, timebase: Timebase, needs_two: Bool) {
       expect printed[3].to_float() is some(number)
         and (number - deviation).abs() <= 1e-6 * deviation
     }
+
+    headings = run_command("report {arguments}").stdout.lines().filter(line => line.contains(" Hz"))
+    for i, (remaining, skipped) in counts_of_readings {
+      expect headings[i].starts_with("{["x", "y"][i]}: {remaining} reading")
+      expect headings[i].split(',').get(2)
+        == if ranges.is_empty() { none } else { " {skipped} skipped" }
+    }
   })
 }
 
@@ -590,6 +626,14 @@ test "each column's points match a model, from the file to what's printed" (
   needs_two: Bool,
 ) with scenarios {
   expect_modeled_points(bursts, timebase, needs_two)
+}
+
+test "they match it with ranges skipped, and so do the counts in the report" (
+  bursts: Bursts,
+  timebase: Timebase,
+  ranges: Skips,
+) with scenarios {
+  expect_modeled_points(bursts, timebase, false, ranges)
 }
 
 test "they match it with 10 or 11 lost rows too, which are seldom drawn" with scenarios {
@@ -1024,6 +1068,29 @@ test "a report on a sensor with nothing left can be saved, and replaced" with sc
       expect run_command("report a.csv --rate 2 --skip 0: -o out") == CommandResult {}
       expect read_file("out")
         == "a: 0 readings at 2 Hz, 0 gaps, 3,600 skipped\n\nNo averaging time has enough pairs.\n"
+    }
+  })
+}
+
+test "the value of a skipped reading changes nothing that any command prints" (
+  ranges: Skips,
+  power: Level,
+) with scenarios {
+  options = "--rate 4 --unit deg/h --skip :0.25" + ranges.map(range => range.option()).join("")
+  limits = "--max-white 0.2 --max-bias 12 --max-walk 400"
+  readings = samples.white_with_gap.words().map(row => Text(row.cut(',').1 else ""))
+  knocked = List.filled_by(readings.size, row => {
+    is_skipped = row == 0 or ranges.any(range => range.holds(2 * row))
+    if is_skipped { "{row - 70}e{3 * power}" } else { readings[row] }
+  })
+
+  with_tool(() => {
+    for command in ["points"] + judging_commands.map(name => "{name} {limits}") {
+      write_file("a.csv", csv_file("z", readings.join(" ")))
+      undisturbed = run_command("{command} a.csv {options}")
+      expect undisturbed.exit_code != 2
+      write_file("a.csv", csv_file("z", knocked.join(" ")))
+      expect run_command("{command} a.csv {options}") == undisturbed
     }
   })
 }

@@ -323,6 +323,17 @@ test "the table has each figure and its stretch, or a ceiling, under its own hea
     == ["walking", "200,000 readings at 10 Hz, 2 gaps"]
 }
 
+test "long counts are written smaller, so that they end before the first column" {
+  // Each width is the text's in Helvetica, at a size of 11.
+  (gaps, skipped, text, full_width) = each(
+    (0, 0, "29,200,000 readings at 10 Hz, 0 gaps, 0 skipped", 237.0),
+    (20_000, 14_000_000, "29,200,000 readings at 10 Hz, 20,000 gaps, 14,000,000 skipped", 314.0),
+  )
+  line = Picture(svg([Sensor { ..stepped(), readings: 29_200_000, gaps, skipped }])).text(text)
+  expect 10.0 <= line.number("font-size") <= 11.0
+  expect line.number("x") + full_width * line.number("font-size") / 11.0 <= first_column - 8.0
+}
+
 fn lot() -> List<Sensor> {
   [stepped(), simulated(Noise {}, 100, 1), simulated(Noise {}, 5, 2)]
 }

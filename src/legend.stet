@@ -129,8 +129,12 @@ fn drawn_cell(lines: [Text], detail: Str, x: F64, y: F64, color: Str) -> Html {
     baseline += line_height
   }
 
-  "{parts}<text x='{px(x)}' y='{px(baseline)}' font-size='11' fill='#666'>{detail}</text>\n"
+  "{parts}<text x='{px(x)}' y='{px(baseline)}' font-size='{px(detail_size(detail))}' fill='#666'>{detail}</text>\n"
 }
+
+// Only a sensor's counts can be long, with `--skip`. At full size, 58 characters of those fit
+// before the first column.
+fn detail_size(detail: Str) -> F64 { 11.0 * 58.0 / F64(max(detail.char_count(), 58)) }
 
 fn wrapped(name: Str) -> List<Text> {
   var lines = List<Text>(), line = "", used = 0.0

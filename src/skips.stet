@@ -25,13 +25,35 @@ pub Range is FromText {
 // rounding from losing one that's exactly so far off, as a stamp that's 1 ms early at 10 Hz is.
 const nearness = 0.010_000_01
 
+// Whether a row at this time is on or after the start of a range, and neither on nor after its end.
+pub spec fn is_in_any(ranges: [Range], time: F64, interval: F64) -> Bool {
+  any range in ranges {
+    range.from - 0.010_000_01 * interval <= time < range.to - 0.010_000_01 * interval
+  }
+}
+
 // Says of each row whether it's in one of the ranges. `seconds` has each row's time, and `interval`
 // is the usual step.
 pub fn find_rows(ranges: [Range], seconds: [F64], interval: F64) -> List<Bool> {
-  require seconds.is_sorted()
+  require seconds.is_sorted(), interval > 0.0, interval.is_finite()
+
+  claim result.size == seconds.size
+  claim every row, time in seconds { result[row] == is_in_any(ranges, time, interval) }
+
+  // That leeway never costs a row at or after a range's end, or one that's a step before its start.
+  claim every row, time in seconds {
+    if every range in ranges { time >= range.to or time < range.from - interval } {
+      not result[row]
+    }
+  }
 
   var is_skipped = List.filled(seconds.size, false)
-  for range in ranges {
+  for i, range in ranges {
+    invariant is_skipped.size == seconds.size
+    invariant every row, time in seconds {
+      is_skipped[row] == is_in_any(ranges[..i], time, interval)
+    }
+
     start = rows_before(range.from, seconds, interval)
     end = rows_before(range.to, seconds, interval)
     is_skipped[start..end].fill(true)
@@ -41,5 +63,10 @@ pub fn find_rows(ranges: [Range], seconds: [F64], interval: F64) -> List<Bool> {
 }
 
 fn rows_before(edge: F64, seconds: [F64], interval: F64) -> Int {
+  require seconds.is_sorted()
+
+  claim 0 <= result <= seconds.size
+  claim every row, time in seconds { (row < result) == (time < edge - nearness * interval) }
+
   seconds.partition_point(time => time < edge - nearness * interval)
 }

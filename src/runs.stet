@@ -55,6 +55,8 @@ pub fn find(readings: [F64], follows_gap: [Bool]) -> List<Run> {
   var found = List<Run>(), start = 0
   for row, reading in readings {
     invariant start <= row
+
+    // The run that's being built starts just after a gap, or at the start of the recording.
     invariant start == 0 or readings[start - 1].is_nan() or follows_gap[start]
 
     invariant found.sum(run => run.end - run.start) + row - start

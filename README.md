@@ -61,7 +61,33 @@ option with 2, with no verdicts. That includes a `plot` with no point to draw.
 - **So can a slow filter.** With a time constant of 10 s, white noise of 0.3 °/√h got a ceiling of
   0.03, and passed a limit of 0.2. A filter can lower a figure too, so record without one if you can.
 - **A sensor that sticks partway isn't called stuck,** and looks quieter. `unit-c` passes
-  `--max-white 0.2` if its readings freeze after the first tenth.
+  `--max-white 0.2` if its readings freeze after the first tenth. This is a known fault.
+
+## Skipping a warm-up or a bump
+
+This gives `unit-a` a warm-up, which makes its random walk read 81 and not 55. Skipping the first half
+hour mends that:
+
+    $ awk -F, -v OFS=, 'NR > 1 { $2 += 0.1 * exp(-$1 / 300) } 1' unit-a.csv > warm.csv
+    $ ./allan report warm.csv | grep -E 'readings|random'
+    warm: 1,440,000 readings at 50 Hz, 0 gaps
+    random walk       80.6 °/h/√h  (scatter 73.5 to 89.3)      from τ = 32 to 320 s
+    $ ./allan report warm.csv --skip :1800 | grep -E 'readings|random'
+    warm: 1,350,000 readings at 50 Hz, 0 gaps, 90,000 skipped
+    random walk       55.7 °/h/√h  (scatter 46.4 to 70.1)      from τ = 128 to 2500 s
+
+`plot`, `report`, `points` and `figures` take `--skip FROM:TO`, any number of times. It leaves out
+every sensor's readings from FROM seconds up to, but not including, TO. `:1800` starts at 0, and
+`7200:` goes on to the end. Ranges may overlap, come in any order, or hold no row.
+
+- Seconds count from each file's own first row, whatever the stamps' unit. Without stamps, each row
+  comes one over `--rate` after the one before, and a blank line counts as a row.
+- A row within a hundredth of the usual step of FROM or TO counts as on it.
+- No average spans a skipped reading, so a bump that's skipped in the middle counts as a gap.
+- The whole file is still checked, and still gives the rate. A sensor with nothing left is like one
+  with no readings.
+- The report's heading and the plot's table count the readings that remain, and those that were
+  skipped. Missing readings are in neither count.
 
 ## Your own recordings
 
@@ -143,6 +169,7 @@ Each proof stops somewhere, and what's past that is only tested.
 |-|-|
 | A time step is a gap exactly when it's more than 40% off the usual one. Without time stamps, no step is. | Working out the usual step from the stamps, and reading the times and the readings from the file. |
 | Without `--rate`, stamps with too many gaps are refused. With it, no number of gaps is, and the usual step is one over the rate. | Putting that step in the stamps' unit, the message, and that nothing is saved. |
+| Skipping takes out every reading whose time is in a range, and changes no other, nor the rate, nor the gaps that the stamps show. With no range, it changes nothing. Two recordings that differ only in skipped values leave the same readings to be analyzed. Each reading either remains or is counted as skipped. | Reading the ranges, which line is a file's first row, and the factors for time units. That each command analyzes just what remains, and prints those counts. |
 | A point counts every pair that spans no gap, and no other. Its count of disjoint pairs is the most that could be chosen from those. | That each command analyzes the right column with the right options and unit, and prints what came out. |
 | A point's deviation is made of one squared difference for each of those pairs, and nothing else. No reading from the other side of a gap has any effect on a difference. | That this difference, which is updated from one pair to the next, is that of the two averages. The factors for units, and the bands. |
 | Of the averaging lengths that are tried, one gets a point exactly when it has enough disjoint pairs. | Which lengths are tried. |
@@ -154,7 +181,9 @@ Each proof stops somewhere, and what's past that is only tested.
 
 The tests compare:
 - the deviations with NIST's published test sets, and with a model that tries every pair, from the
-  CSV file to what `points` prints
+  CSV file to what `points` prints, with and without `--skip`
+- what each command prints with `--skip`, before and after the skipped values are changed, and with
+  what it prints once they're erased from the file
 - the bands, the figures and the ceilings with simulated sensors whose noise is known
 - the ceilings and the verdicts with a model that works from what `points` and `figures` print
 - the plot with its own axes. It's read back from the SVG, and each dot, curve, band and guide has to

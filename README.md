@@ -163,21 +163,37 @@ sharing no reading. It's left off if that's under 5, or under `--min-pairs`.
 
 ## What's proved, and what's tested
 
-Each proof stops somewhere, and what's past that is only tested.
+These rules are proved. Where a proof covers only part of a rule, the last column has the rest.
 
-| Proved | Only tested |
-|-|-|
-| A time step is a gap exactly when it's more than 40% off the usual one. Without time stamps, no step is. | Working out the usual step from the stamps, and reading the times and the readings from the file. |
-| Without `--rate`, stamps with too many gaps are refused. With it, no number of gaps is, and the usual step is one over the rate. | Putting that step in the stamps' unit, the message, and that nothing is saved. |
-| Skipping takes out every reading whose time is in a range, and changes no other, nor the rate, nor the gaps that the stamps show. With no range, it changes nothing. Two recordings that differ only in skipped values leave the same readings to be analyzed. Each reading either remains or is counted as skipped. | Reading the ranges, which line is a file's first row, and the factors for time units. That each command analyzes just what remains, and prints those counts. |
-| A point counts every pair that spans no gap, and no other. Its count of disjoint pairs is the most that could be chosen from those. | That each command analyzes the right column with the right options and unit, and prints what came out. |
-| A point's deviation is made of one squared difference for each of those pairs, and nothing else. No reading from the other side of a gap has any effect on a difference. | That this difference, which is updated from one pair to the next, is that of the two averages. The factors for units, and the bands. |
-| Of the averaging lengths that are tried, one gets a point exactly when it has enough disjoint pairs. | Which lengths are tried. |
-| A noise figure comes only from a stretch that's long enough and holds its slope. It's the earliest such stretch, at its full length, and the value is read from that stretch's points alone. A kind of noise has no figure only if it has no such stretch. (A flat or rising one doesn't count if it starts before the white noise or, where there's none, before 1 s.) | The fit that turns those points into a value, and what's printed or drawn for it. |
-| Only a kind of noise with no figure gets a ceiling. It's the lowest value read through the top of a band, among the points that count, and there's none only if no point counts. | That the formula is the textbook's, the bands, and how often a ceiling is under the true noise. |
-| Each verdict follows the table in "Judging a lot", where readings that never change are those whose first point is zero. A sensor passes only if it has points, and its own figure or one of its own bands is within the limit. Raising a limit never makes a verdict worse. | Reading the limits, and that the list, the report and the plot show the same figures, ceilings and verdicts, with the same numbers as they have without limits. |
-| The exit code that's worked out from the verdicts is 3 if any is `fail`, else 4 if any is `unsure`, and else 0. | That each command exits with it, and only after its whole output is written. |
-| A file is only changed by a save. If the name was free, the save is of the kind that fails when it has been taken since. If a file has the name, it first has to pass as replaceable. `/dev/stdout`, `/dev/fd/1` and `/dev/stderr` are written without a check. | Telling a result from a recording, which goes by how the file starts and whether it's open for writing, and checking again when the output is ready. Where a file or a link already had the name, a recording that takes its place between that last check and the end of the save would still be replaced. |
+| About | Proved | Only tested |
+|-|-|-|
+| Gaps | A time step is a gap exactly when it's more than 40% off the usual one, but for rounding (see below). Without time stamps, no step is. | Working out the usual step. |
+| Poor stamps | Without `--rate`, stamps with too many gaps are refused. With it, any number of gaps is allowed, and your rate is used. | That nothing is saved after a refusal. |
+| Skipping | Just the readings in your ranges are taken out, but for rounding (see below). Their values leave no trace, and each is counted as skipped. The rate and the stamps' gaps stay the same. With no range, nothing changes. | Which line is a file's first row. |
+| Pairs | A point counts every pair that spans no gap, and no other. Its count of disjoint pairs is the most that could be chosen from those. | |
+| Deviations | A point's deviation comes from just those pairs, each used once. No reading across a gap affects a pair. | That what's worked out for a pair is the difference of its two averages. |
+| Points | An averaging length that's tried gets a point exactly when it has enough disjoint pairs. | Which lengths are tried. |
+| Figures | A kind of noise gets a figure exactly when a stretch is long enough and holds its slope, where "Reading the results" says that it's sought. The figure is read only from the earliest such stretch, at its full length. | The fit that turns a stretch into a value. |
+| Ceilings | Only a kind of noise with no figure gets a ceiling. It's the lowest value read through the top of a band, among the points that count. There's none only if no point counts. | That the formula is the textbook's. |
+| Verdicts | Each verdict follows the table in "Judging a lot". A pass needs the sensor's own figure, or one of its own bands, to be within the limit. Raising a limit never makes a verdict worse. | Telling that the readings never change, which goes by a first point of zero. |
+| Exit code | The verdicts give 3 if any is `fail`, else 4 if any is `unsure`, and else 0. | That each command exits with that, after its whole output is written. |
+| Your files | Only saving the output can change a file. Saving to a new name never replaces anything. A file that's already there is checked before it's replaced. | That the check tells a result from a recording, or from a file that's being written, and is made again when the output is ready. |
+
+For all of them, these steps are only tested: reading the options and the file, converting units,
+working out the bands, handing the right readings to the proved code, and printing or drawing its
+answers. So is the rule that the list, the report and the plot agree, and that limits change none of
+their numbers.
+
+The proofs don't rule these out:
+- **Rounding can put a time on the wrong side of an edge.** With stamps in seconds, a step that's
+  exactly 40% off, such as 3 or 7 ms at 200 Hz, often becomes a gap, which can change figures and
+  verdicts. With Unix times, a row that's exactly a hundredth of a step from FROM or TO can be wrongly
+  kept or skipped. REVIEWS.md has both bugs.
+- **A bad sensor can pass.** What's proved is that a verdict follows the curve, and not that the curve
+  shows the sensor's true noise. See "Where a verdict can mislead".
+- **A recording can be replaced at the last moment.** That takes a name that already held a file or a
+  link, and a recording that takes its place between the last check and the end of the save.
+  `/dev/stdout`, `/dev/fd/1` and `/dev/stderr` are written with no check.
 
 The tests compare:
 - the deviations with NIST's published test sets, and with a model that tries every pair, from the

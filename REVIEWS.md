@@ -83,3 +83,96 @@ recorded for an hour at 50 Hz.
 - **Scatter in the tail can pass for white noise.** With `--min-pairs 1`, 2 of 200 sensors that had
   only bias instability got a white noise of about 1.4 °/√h, and lost their real figure. With the
   default, none of 1,700 got a white noise.
+
+## 2027-01-09, a second look
+
+Three more bugs: one in what `-o` replaces, and two in reading the time's unit from its name. The
+program wasn't changed, so the two above are still open.
+
+### Tried
+
+- `-o` to a file that holds a result and something else, a dangling link, a folder and a 255-byte
+  name. Six saves to one name at once. A save that was interrupted or killed left only a hidden
+  `.saving~` file, which the next save to that name removed.
+- Some 75 headers, and 35 small files with odd line endings, quotes, encodings and numbers.
+- 3,660 sensors from a separate generator, whose 1/f noise is made by FFT and not as `simulate` makes
+  it. For pure noise the middle figure was within 1% of the truth, and at every averaging length
+  that was checked the 95% band held the true deviation in at least 93.8% of 500 runs.
+- 72 sensors with a slow cycle, such as an air conditioner makes.
+- 4,000 random files with readings from 5e-324 to 1e100, a quarter of them damaged, through `plot`,
+  `report` and `figures`. There was no panic, NaN or invalid SVG, and the exit codes agreed but for
+  plots with nothing to draw.
+- A plot of 11 sensors with markup, control characters and other alphabets in their names, looked at
+  in a browser. 20,000 columns, and 1.3 million gaps, each in under a second.
+
+### Bugs
+
+The first two use this recording:
+
+    allan simulate --hours 8 --white 0.05 --bias 5 --walk 60 -o s.csv
+
+**1. `-o` destroys a file that has a result near its start, whatever else it holds, even a
+recording.** Here one file keeps a unit's report above its readings, and a data sheet has a plot
+inside it:
+
+    { allan report s.csv; cat s.csv; } > unit7.txt
+    allan report s.csv -o unit7.txt
+
+    { echo '<svg xmlns="http://www.w3.org/2000/svg"><title>Data sheet</title><text>Mine</text>'
+      allan plot s.csv; echo '</svg>'; } > sheet.svg
+    allan plot s.csv -o sheet.svg
+
+Both saves should be refused, with exit code 1. README.md and NOTES.md let `-o` replace only an empty
+file or an earlier result, and neither of these is one or can be made again. Rule 6 protects the
+recording too, and its one exception is another case. Both exit with 0 and no warning. `unit7.txt`
+goes from 1,440,060 lines to 59, and `sheet.svg` loses all that the user drew. The same happens to a
+list from `figures` with a recording after it.
+
+**2. A time unit in full-width brackets is ignored, so a bad sensor passes.** Chinese and Japanese
+keyboards type such brackets, and they look much like plain ones:
+
+    awk -F, 'NR == 1 { print "Time（ms）,z"; next } { print 20 * (NR - 2) "," $2 }' s.csv > wide.csv
+    sed '1s/.*/Time(ms),z/' wide.csv > plain.csv
+    allan figures plain.csv --max-walk 20
+    allan figures wide.csv --max-walk 20
+
+Both should get the first row below. NOTES.md says that the time's unit is the one in its name, and
+`ms` is a known one. A sensor's unit is found in the same brackets, as in `z（rad/s）`.
+
+| File | Rate | White noise (true 0.05) | Random walk (true 60) | Verdict | Exit code |
+|-|-|-|-|-|-|
+| `plain.csv` | 50 Hz | 0.0517 | 55.1 | `fail` | 3 |
+| `wide.csv` | 0.05 Hz | 1.63 | 1.74 | `pass` | 0 |
+
+There's no warning, and `figures` doesn't print the rate. `time【ms】`, `time–ms` with an en dash, and
+`time ms` with a no-break space are taken for seconds too.
+
+**3. A plural name with minutes or hours is refused.** This is minor, since the message says to give
+`--time-unit`.
+
+    printf 'timestamps (h),z\n0,1\n1,2\n' > h.csv
+    allan report h.csv
+
+It should be read in hours, as `timestamp (h)` is. By NOTES.md only a name with two units needs
+`--time-unit`, and this has one. It exits with 1, saying that the unit "isn't clear". So do
+`times (min)` and `Timestamps_min`.
+
+### For the owner to decide
+
+README.md or NOTES.md allows each of these, or doesn't say, but each misleads with no warning.
+
+- **A slow cycle is quoted as random walk, and fails a good sensor.** Add a sine of 0.004 °/s with a
+  period of 60 s to `simulate --hours 8 --walk 20`. Its ceiling of 27 becomes a figure of 245 (scatter
+  239 to 251), which fails a limit of 100. Yet the later points of that same curve still allow at
+  most 27. Should a figure be quoted if its line runs far above the curve's own bands?
+- **A cycle can make the best averaging time worse than no averaging.** Add a sine of 0.02 °/s with a
+  period of 600 s to `simulate --hours 8 --rate 1 --white 0.002 --bias 0.01 --walk 0`. The report says
+  that averaging helps up to 1250 s, for 0.736 °/h, though its first point has 0.396 °/h at 1 s.
+- **A factor in the time's unit is ignored.** `time (10 ms)` is read as milliseconds, so `s.csv` is
+  taken for 500 Hz, reads 0.0163 for a true 0.05, and passes `--max-white 0.02`. `time (100 ns)` and
+  `time (0.1 s)` lose their factors too. Should such a name be refused?
+- **With `--rate`, stamps under a name that isn't recognized hide their gaps.** A file with `t/s`,
+  `# t`, `T` or `milliseconds` is told to "give --time or --rate". Under `t/s`, with `--rate 50 -c z`,
+  ten lost minutes were reported as 0 gaps and averaged over. `--time t/s` found them.
+- **An ordinary filter can let a sensor pass,** and not only a slow one. With a bandwidth of 1 Hz,
+  white noise of 0.3 °/√h got a ceiling of 0.273, and passed 0.295.

@@ -283,6 +283,29 @@ test "an earlier result or an empty file is replaced" with scenarios {
   })
 }
 
+test "a result is kept if there are readings below it, or if it's part of a drawing"
+    with scenarios {
+  rows = """
+    0,13 1,14 2,1 3,-8 4,-11 5,0 6,-10 7,-14 8,2 9,1 10,5 11,-9 12,0 13,-1 14,-15 15,5 16,3 17,24
+    18,2 19,-1 20,12 21,2 22,9 23,-4
+    """
+  readings = csv_file("time,z", rows)
+  (command, options, before, after) = each(
+    ("report", "", "", readings),
+    ("points", "", "", readings),
+    ("figures", " --max-white 0.01", "", readings),
+    ("plot", "", "<svg xmlns='http://www.w3.org/2000/svg'><text>Mine</text>\n", "</svg>\n"),
+  )
+  with_tool(() => {
+    write_file("a.csv", readings)
+    contents = "{before}{run_command("{command} a.csv").stdout}{after}"
+    write_file("kept", contents)
+    expect run_command("{command} a.csv{options} -o kept")
+      == refused("kept may be a recording, so it won't be overwritten")
+    expect read_file("kept") == contents
+  })
+}
+
 test "a recording that takes a free name at any moment of a save is kept" with scenarios {
   operation = each(1..=40)
   with_tool(() => {

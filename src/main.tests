@@ -1117,3 +1117,131 @@ test "the value of a skipped reading changes nothing that any command prints" (
     }
   })
 }
+
+const result_commands = ["figures", "report", "plot", "points"]
+
+// What the commands print for sensors with figures, ceilings, no change and no points. The longest
+// results are many times what a file's start could show.
+fn results_of_lot() -> List<Text> {
+  ["a.csv", "c.csv --skip 20:", "b.csv d.csv --rate 1000", "c.csv a.csv ".repeat(12).trim()]
+    .flat_map(
+      files => ["points {files}"] + judging_commands.flat_map(name => [
+        "{name} {files}",
+        "{name} {files} --max-white 0.2 --max-bias 1e9 --max-walk 400",
+      ])
+    )
+    .map(command => run_command(command).stdout)
+}
+
+fn expect_kept(contents: [u8]) {
+  write_file("kept", contents)
+  expect run_command("simulate --hours 0 -o kept")
+    == refused("kept may be a recording, so it won't be overwritten")
+  expect scenarios.read_file_bytes("kept") is some(left) and left == contents
+}
+
+fn expect_replaced(contents: Str) {
+  write_file("out", contents)
+  expect (contents, run_command("simulate --hours 0 -o out")) == (contents, CommandResult {})
+  expect read_file("out") == "time,rate\n"
+}
+
+// Text on the line where a report begins can't be told from its first sensor's name.
+fn expect_kept_beside(result: Str, own: [u8]) {
+  expect_kept(concat([result, own]))
+  expect_kept(concat([result, own, "\n"]))
+  expect_kept(concat([result, "\n", own, "\n"]))
+  expect_kept(concat([own, "\n", result]))
+  expect_kept(concat([result, own, "\n", result]))
+}
+
+test "any bytes before or after any result keep it from being replaced" (
+  first: u8,
+  rest: List<u8>,
+  choice: u8,
+) with scenarios {
+  with_lot(() => {
+    name = result_commands[choice % 4]
+    result = run_command("{name} {["a.csv", "c.csv"][choice / 4 % 2]}").stdout
+    expect_kept_beside(result, [first] + rest)
+  })
+}
+
+test "so do notes and readings that look like a part of it" with scenarios {
+  own = each(
+    "pass: looks good to me",
+    "unit 7: 2 readings at 1 Hz, 0 gaps\n\ntime,z\n0,1",
+    "    1  29410  21840  44990  23  12",
+    "lot,white,deg/sqrt(h),,,,,,0.2,,",
+    "0,512,498,505,510,500,511,509\n1,511,499,505,509,501,511,508",
+    "1,1,1,1,1,1,1,1",
+    "0,0,0,0,0,0,0,0,0,0,0",
+    "\"an open quote",
+    "<!-- Mine -->",
+    "<svg xmlns=\"http://www.w3.org/2000/svg\"><text>Mine</text>\n</svg>",
+  )
+  with_lot(() => {
+    for result in results_of_lot() { expect_kept_beside(result, own) }
+  })
+}
+
+test "so do another result, and a drawing that shares the plot's outer tags" with scenarios {
+  with_lot(() => {
+    results = result_commands.map(name => run_command("{name} a.csv").stdout)
+    for first in results {
+      for second in results { expect_kept(first + second) }
+    }
+
+    for tag in ["<title>Sensor", "</svg>"] {
+      expect_kept(results[2].replace(tag, "<text>Mine</text>\n{tag}"))
+    }
+
+    expect_kept("0,1\r1,3\r" + results[1])
+  })
+}
+
+test "every whole result is replaced" with scenarios {
+  with_lot(() => {
+    for result in results_of_lot() { expect_replaced(result) }
+  })
+}
+
+fn expect_results_replaced(name: Str, power: Int) {
+  rows = List.filled_by(12, row => "{row}e{power},{row * row % 7}e{-power},1")
+  names = ["time{name}", "{name}", "{name}2"].map(text => "\"{text.replace("\"", "\"\"")}\"")
+  write_file("a.csv", csv_file(names.join(","), rows.join(" ")))
+  for command in result_commands {
+    result = run_command("{command} a.csv --min-pairs 1 --time-unit s")
+    expect result.exit_code == 0
+    expect_replaced(result.stdout)
+  }
+}
+
+test "it is whatever its sensors are called, and whatever the size of its numbers" (
+  name: Text,
+  power: Level,
+) with scenarios {
+  with_tool(() => expect_results_replaced(name, 3 * power))
+}
+
+test "it is if a name is very long, or looks like a part of a result" with scenarios {
+  name = each("", "=a\n\n\"b,@", "</svg>\n<svg ", "a: 1 reading at 1 Hz", "long".repeat(5000))
+  with_tool(() => expect_results_replaced(name, 0))
+}
+
+test "so is a report from before there were ceilings" with scenarios {
+  with_tool(() => expect_replaced("""
+    a: 9 readings at 1 Hz, 1 gap
+
+    τ (s)  deviation (°/h)  95% from     to  pairs  disjoint
+        1            1.414    0.8929  3.333      7         4
+
+    white noise       not seen
+    bias instability  not seen
+    random walk       not seen
+
+    Averaging helps up to about 1 s, where the deviation is 1.41 °/h.
+    The curve doesn't turn up within this recording.
+
+    """))
+}

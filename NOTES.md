@@ -20,6 +20,7 @@ None.
 11. The list, the report and the plot agree on every figure, ceiling and verdict.
 12. The value of a skipped reading changes no point, figure or verdict.
 13. No reading outside my ranges is skipped, and without `--skip` none is, and no output mentions it.
+14. `-o` never destroys what I keep before or after a result.
 
 **Known fault, against rule 9:** a sensor that sticks partway through its recording can pass, since
 it's only called stuck if its readings never change. The owner has settled that it shouldn't pass,
@@ -92,8 +93,9 @@ and left that for a later ticket.
   never left off, and covers curves if it has to. The table has every limit and verdict.
 - A sensor is named by its file, by its column, or by both where it takes both to tell them apart.
   The plot's table has each name in full, on as many lines as it takes.
-- `--out` replaces only an empty file or an earlier result of `plot`, `report`, `points` or
-  `figures`. A file that a program has open for writing is refused too, where the system can tell:
-  on Linux, for the user's own file on a local disk.
+- `--out` replaces only an empty file or one whole result of `plot`, `report`, `points` or `figures`,
+  from this version or an earlier one. So a result that's cut short, or has even a blank line after
+  it, is refused. A file that a program has open for writing is refused too, where the system can
+  tell: on Linux, for the user's own file on a local disk.
 - Rule 6 has one exception, which the owner accepts: a recording that takes the place of such a file
   between the last check and the end of the save is replaced.

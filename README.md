@@ -20,8 +20,14 @@ It can also judge each one against a data sheet's limits.
 browser to see its pairs. `report` prints the points and the figures, and `points` and `figures`
 list them as CSV. `./allan plot --help` lists the options.
 
-`-o` only replaces an empty file or an earlier plot, report or list of points or figures. Any other
-file may be a recording, so you have to remove it yourself, even if `simulate` made it.
+`-o` only replaces an empty file, or one whole plot, report or list of points or figures with nothing
+before or after it. Any other file may be a recording, so you have to remove it yourself, even if
+`simulate` made it. These edits within a result go unnoticed, and are lost with it:
+
+- **In a plot,** anything between its title and the note that ends it, except another `<svg>`.
+- **In a report or a list,** a change to a name, a number, a verdict or the spacing, and rows, lines
+  or sections that are added or removed, so long as it still looks like one that `allan` wrote. Text
+  that's put at the start of a report's first line passes for a part of the sensor's name.
 
 ## Judging a lot
 
@@ -177,7 +183,7 @@ These rules are proved. Where a proof covers only part of a rule, the last colum
 | Ceilings | Only a kind of noise with no figure gets a ceiling. It's the lowest value read through the top of a band, among the points that count. There's none only if no point counts. | That the formula is the textbook's. |
 | Verdicts | Each verdict follows the table in "Judging a lot". A pass needs the sensor's own figure, or one of its own bands, to be within the limit. Raising a limit never makes a verdict worse. | Telling that the readings never change, which goes by a first point of zero. |
 | Exit code | The verdicts give 3 if any is `fail`, else 4 if any is `unsure`, and else 0. | That each command exits with that, after its whole output is written. |
-| Your files | Only saving the output can change a file. Saving to a new name never replaces anything. A file that's already there is checked before it's replaced. | That the check tells a result from a recording, or from a file that's being written, and is made again when the output is ready. |
+| Your files | Only saving the output can change a file. Saving to a new name never replaces anything. A file that's already there is checked before it's replaced. | That the check tells a whole result from a file with anything else in it, or one that's being written, and is made again when the output is ready. |
 
 For all of them, these steps are only tested: reading the options and the file, converting units,
 working out the bands, handing the right readings to the proved code, and printing or drawing its

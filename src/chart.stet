@@ -63,11 +63,6 @@ pub fn svg(sensors: [Sensor], limits: Limits = Limits {}) -> Text {
   picture.xml()
 }
 
-// Whether a file that starts like this is one that `svg` made.
-pub fn is_plot(start: [u8]) -> Bool {
-  start.starts_with("<svg ") and start.contains("<title>Sensor noise over time</title>")
-}
-
 // Zero has no place on a logarithmic axis.
 fn is_drawable(point: Point) -> Bool { point.deviation > 0.0 }
 

@@ -2,14 +2,10 @@
 import file_changes
 import file_details
 import io
-import ./chart
-import ./report
+import ./results
 
 // The output's name is taken by something that may be a recording.
 pub data Occupied { name: Text }
-
-// Enough for a report's first line, which has a path in it.
-const sample_size = 8192
 
 // Prints what `fill` adds if `out` is none.
 pub fn save(out: Path?, fill: fn(fn([u8]) fails io.Error) fails io.Error) {
@@ -66,9 +62,7 @@ fn check_replaceable(out: Path?) {
   path = out else return
   if is_stream(path) or io.stat(path)?.kind is not some(:file) { return }
 
-  var sample = List.filled(sample_size, u8(0))
-  size = io.open(path).read_at(0, edit sample)
-  if not is_replaceable(sample[..size]) or is_being_written(path) {
+  if not is_replaceable(io.open(path)) or is_being_written(path) {
     fail Occupied { name: path.display() }
   }
 }
@@ -97,10 +91,8 @@ fn is_stream(path: Path) -> Bool {
 
 // A recording may be damaged, packed or in a format that this program can't read, so there's no
 // telling one by its looks. Only a result can be told, and that can be made again.
-fn is_replaceable(start: [u8]) -> Bool {
-  start.is_empty()
-    or chart.is_plot(start)
-    or report.is_report(start)
-    or report.is_points_csv(start)
-    or report.is_figures_csv(start)
+fn is_replaceable(file: io.File) -> Bool {
+  var start = List.filled(8192, u8(0))
+  size = file.read_at(0, edit start)
+  size == 0 or (results.may_begin_with(start[..size]) and results.is_whole(file.read_all()))
 }

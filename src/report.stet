@@ -33,9 +33,6 @@ pub fn points_csv(sensors: [Sensor]) -> Text {
   out.take_text()
 }
 
-// Whether a file that starts like this is one that `points_csv` made.
-pub fn is_points_csv(start: [u8]) -> Bool { start.starts_with(points_headings.join(",") + "\n") }
-
 const figures_headings: List<Text> = [
   "sensor", "noise", "unit", "value", "low", "high", "from_s", "to_s", "at_most", "limit",
   "verdict",
@@ -81,24 +78,12 @@ fn verdict_cells(sensor: Sensor, kind: Kind, limits: Limits) -> List<Text> {
   [significant(limit, 7), verdicts.judge(sensor, kind, limit).word]
 }
 
-// Whether a file that starts like this is one that `figures_csv` made.
-pub fn is_figures_csv(start: [u8]) -> Bool { start.starts_with(figures_headings.join(",") + "\n") }
-
 const table_headings: List<Text> = [
   "τ (s)", "deviation (°/h)", "95% from", "to", "pairs", "disjoint",
 ]
 
-const no_points = "No averaging time has enough pairs.\n"
-
 pub fn text(sensors: [Sensor], limits: Limits = Limits {}) -> Text {
   sensors.map(sensor => section(sensor) + verdict_lines(sensor, limits)).join("\n")
-}
-
-// Whether a file that starts like this is one that `text` made.
-pub fn is_report(start: [u8]) -> Bool {
-  (heading, some(rest)) = start.cut_bytes("\n\n") else return false
-  has_table = rest.cut('\n').0.replace(" ", "") == table_headings.join("").replace(" ", "").bytes
-  not heading.has('\n') and (has_table or rest.starts_with(no_points))
 }
 
 // As in "720,000 readings at 50 Hz, 2 gaps", or with `--skip`, "… 2 gaps, 3,600 skipped".
@@ -116,7 +101,7 @@ pub fn extent(sensor: Sensor) -> Text {
 
 fn section(sensor: Sensor) -> Text {
   heading = "{printf.replace_control_chars(sensor.name)}: {extent(sensor)}\n"
-  best = sensor.best_point() else return "{heading}\n{no_points}"
+  best = sensor.best_point() else return "{heading}\nNo averaging time has enough pairs.\n"
   outlook = if sensor.rises_after(best) {
     "Longer averages get worse."
   } else {

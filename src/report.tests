@@ -1,4 +1,5 @@
 import ./helpers { filtered, ideal, simulated, stepped }
+import ./results
 import ./synthetic { Noise }
 
 test "white noise alone never stops gaining from averaging" {
@@ -123,5 +124,5 @@ test "every section ends with its verdicts, even one with no points, and is stil
 
     """
   expect text([sensor, sensor], limits) == "{judged}\n{judged}"
-  expect is_report(judged.bytes)
+  expect results.is_whole(judged.bytes)
 }

@@ -71,3 +71,36 @@ pub const long_warm_up = """
   77.5,-17 78,-13 78.5,-19 79,-4 79.5,34 80,6 80.5,-2 81,38 81.5,-7 82,-2 82.5,-4 83,6 83.5,-5 84,22
   84.5,-4
   """
+
+// Readings at 1 Hz, in deg/h. The 99 from row 150 on are all 3.
+pub const quiet = """
+  23 -7 4 1 8 -14 -4 -8 -11 -8 -5 -3 -9 4 -5 -32 12 -4 -7 3 2 1 -9 2 -15 14 -13 -2 0 2 -2 5 -36 -2
+  -3 -6 14 -11 -2 -22 1 -18 -17 22 6 -1 0 -16 -12 3 -23 1 -19 0 -13 16 9 -7 -20 -9 -2 -11 2 9 -2 -6
+  7 -4 7 -5 15 -4 -12 0 -8 -11 -3 6 -23 -2 -3 -3 7 -15 5 -4 0 -3 -5 -7 3 20 10 8 5 -6 5 20 -14 7 9 2
+  7 13 22 12 16 3 8 1 2 -5 6 14 -2 2 6 0 9 2 -12 -11 7 6 11 2 2 -16 14 -10 10 -12 -7 1 -5 -7 9 7 4
+  -4 -9 -5 -6 -1 7 -2 -8 -6 13 1 3 3 3 3 3 3 3 3 3 3 3 3 3 3 3 3 3 3 3 3 3 3 3 3 3 3 3 3 3 3 3 3 3 3
+  3 3 3 3 3 3 3 3 3 3 3 3 3 3 3 3 3 3 3 3 3 3 3 3 3 3 3 3 3 3 3 3 3 3 3 3 3 3 3 3 3 3 3 3 3 3 3 3 3
+  3 3 3 3 3 3 3 3 3 3 3 3 3 3 3 3 -8 -2 7 -8 1 -14 7 12 -7 2 -4 -22 27 6 8 4 2 24 -18 -3 -4 -2 7 -7
+  -13 -11 5 10 8 16 -5 10 7 -2 -8 9 -7 -3 -10 17 -1 -5 -2 -2 1 -17 -12 5 11 -10 1
+  """
+
+// The same, with more noise. These come before the sensor sticks.
+pub const loud = """
+  4 50 -37 40 -10 -10 76 6 -2 29 45 -1 24 -39 -15 -18 -53 -60 -65 -10 -7 -13 3 -53 -3 10 30 -34 -16
+  -81 -20 -88 -57 44 -88 32 13 -12 18 21 42 -9 -24 -24 -39 -2 -31 43 -75 -44 -38 -84 76 -96 -11 -21
+  66 -79 43 -29 -6 -27 26 -46 -3 14 74 -96 61 38 -19 12 -19 66 8 -9 -9 -8 -7 -35 82 -76 -144 -5 -6
+  15 -8 -6 13 39 -18 -15 78 21 -39 93 31 -24 -47 12 -33 -42 -52 -20 44 -17 -58 27 3 34 48 -7 -6 -2
+  -45 27 55 7 -9 -10 -31 -32 -16 -34 -17 -63 14 2 -46 -92 0 44 -29 -19 -23 26 -37 39 -12 37 1 -9 -59
+  -27 -10 26 10 -28 16 39 -6 -18 -16 32 22 -37 15 -19 -30 50 33 -29 3 20 -26 -5 27 -72 13 30 20 -54
+  13 -35 23 24 9 -31 -24 34 -36 20 20 -11 96 3 86 -81 -90 39 25 -12 -2 -76 -25 -41 -9 35 2 15
+  """
+
+// So do these.
+pub const before_sticking = """
+  0 5 -5 4 9 4 16 -9 1 -7 -8 -2 2 4 5 22 9 -16 2 -6 -5 13 -2 -20 3 -3 -12 -9 -6 0 -4 1 18 -8 -8 -2
+  11 -7 14 -13 -10 -1 -9 -6 5 7 1 -3 13 4 -2 12 -9 2 7 0 -6 4 -5 -6 -10 13 -5 12 4 -3 7 3 1 -14 1 9
+  5 10 15 4 20 -15 -2 -25 8 1 17 -4 -20 13 -13 -13 -2 6 -5 2 -19 17 -1 1 6 2 2 -9 -1 4 10 -1 1 3 6 2
+  -3 -5 11 3 0 35 9 9 2 -10 11 -1 1 10 10 2 0 21 6 -10 8 2 0 7 2 20 2 3 12 -6 10 -1 12 -8 4 -16 -4 0
+  5 20 18 -13 -8 13 4 -14 5 -11 -9 -13 -3 22 4 -1 25 -5 -1 -3 4 -3 15 -3 6 2 -9 -10 -1 -23 0 1 1 -1
+  4 -3 6 -16 9 -9 5 -5 -4 -8
+  """

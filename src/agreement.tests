@@ -37,7 +37,7 @@ fn rows_of(list: Str) -> List<Row> {
 }
 
 // Checks a row of `figures` against the sensor's row for white noise, and its points.
-fn expect_modeled_row(row: Row, kind: Textbook, white: Row, points: [Row], is_stuck: Bool) {
+fn expect_modeled_row(row: Row, kind: Textbook, white: Row, points: [Row], is_stuck: Bool, has_streaks: Bool) {
   start = white.number("from_s") else 1.0
   lowest = points
     .filter(point => point.known("tau_s") >= start and point.known("deviation_deg_h") != 0.0)
@@ -54,7 +54,7 @@ fn expect_modeled_row(row: Row, kind: Textbook, white: Row, points: [Row], is_st
   expect row.get("verdict")
     == if is_stuck or (row.number("low") is some(low) and low > limit) {
       "fail"
-    } else if top is some(most) and most <= limit {
+    } else if top is some(most) and most <= limit and not has_streaks {
       "pass"
     } else {
       "unsure"
@@ -108,7 +108,11 @@ pub fn expect_agreement(files: Str, limits: Str) {
 
     own_points = points.filter(point => point.get("sensor") == name)
     is_stuck = section.has("The readings never change.")
-    expect_modeled_row(row, kind, rows[i - i % 3], own_points, is_stuck)
+    has_streaks = section[1].starts_with("It may be stuck")
+    expect_modeled_row(row, kind, rows[i - i % 3], own_points, is_stuck, has_streaks)
+
+    expect list.stderr.contains("allan: {name} may be stuck") == has_streaks
+    expect picture.cell(name, picture.text(name).number("x")).has(section[1]) == has_streaks
   }
 
   words = rows.map(row => row.get("verdict"))

@@ -1382,3 +1382,92 @@ test "a streak of 100 is too many in 9,999 readings, but not in 10,000" with sce
     expect result.exit_code == 4 and result.stderr == may_be_stuck("over", "100")
   })
 }
+
+// A part of a recording. Two that hold the same value can make one streak.
+type Piece =
+  | noisy(rows: u8)
+  | held(is_zero: Bool, rows: HeldRows)
+  | missing
+  | skipped(is_zero: Bool)
+  | lost_row
+
+table HeldRows | count: Int {
+  one          | 1
+  under_half   | 49
+  half         | 50
+  almost       | 99
+  streak       | 100
+  long         | 230
+}
+
+type Pieces = List<Piece> where it.size <= 8
+
+// A reading is in a streak if it's among some 100 neighbors that are all equal.
+fn modeled_streaks(readings: [Int]) -> Int {
+  var is_in_streak = List.filled(readings.size, false)
+  for end in 100..=readings.size {
+    if readings[end - 100..end].all(reading => reading == readings[end - 1]) {
+      is_in_streak[end - 100..end].fill(true)
+    }
+  }
+
+  is_in_streak.count(is_in => is_in)
+}
+
+test "wherever a sensor sticks, every command says so and it doesn't pass" (pieces: Pieces)
+    with scenarios {
+  var file = "time,z\n", options = "--rate 1", counted = List<Int>(), second = 0
+  for piece in [Piece.noisy(12)][..] + pieces {
+    readings: List<Int> = match piece {
+      :noisy(rows) => List.filled_by(rows, row => row * row % 7)
+      :held(is_zero, rows) => List.filled(rows.count, if is_zero { 0 } else { 1 })
+      :skipped(is_zero) => [if is_zero { 0 } else { 1 }]
+      :missing | :lost_row => []
+    }
+
+    if piece is :missing { file.add("{second},\n") }
+    if piece is :missing | :lost_row { second += 1 }
+    if piece is :skipped(_) {
+      options.add(" --skip {second}:{second + 1}")
+    } else {
+      counted.append(readings)
+    }
+
+    for reading in readings {
+      // The same number can be written in several ways.
+      file.add(
+        "{second},{if reading == 0 { ["0", "-0", "0.0"][second % 3] } else { "{reading}" }}\n"
+      )
+      second += 1
+    }
+  }
+
+  // With under 10,000 readings, any streak is more than 1 in 100.
+  in_streaks = modeled_streaks(counted)
+  with_tool(() => {
+    write_file("a.csv", file)
+    expect run_command("figures a.csv {options} --max-white 1e9").exit_code
+      == if in_streaks > 0 { 4 } else { 0 }
+
+    report = run_command("report a.csv {options}").stdout
+    warning = "It may be stuck or too coarse: {in_streaks.with_commas()} readings are in streaks."
+    expect report.lines()[1] == if in_streaks > 0 { warning } else { "" }
+    expect_agreement("a.csv {options}", "--max-white 1e9 --max-bias 1e-9 --max-walk 1e9")
+    expect_replaced(report)
+  })
+}
+
+test "a long streak is reported without limits, and with no change or no points" with scenarios {
+  (options, limit, code) =
+    each(("", "", 0), ("", " --max-bias 5", 3), (" --min-pairs 9999", " --max-bias 5", 4))
+  with_tool(() => {
+    write_file("a.csv", csv_file("z", "7 ".repeat(1200)))
+    arguments = "a.csv --rate 1{options}{limit}"
+    (list, report) = (run_command("figures {arguments}"), run_command("report {arguments}"))
+    expect list.exit_code == code and list.stderr == may_be_stuck("a", "1,200")
+    expect report.exit_code == code and report.stderr == ""
+    expect report.stdout.lines()[1..3]
+      == ["It may be stuck or too coarse: 1,200 readings are in streaks.", ""]
+    expect_replaced(report.stdout)
+  })
+}

@@ -21,10 +21,7 @@ None.
 12. The value of a skipped reading changes no point, figure or verdict.
 13. No reading outside my ranges is skipped, and without `--skip` none is, and no output mentions it.
 14. `-o` never destroys what I keep before or after a result.
-
-**Known fault, against rule 9:** a sensor that sticks partway through its recording can pass, since
-it's only called stuck if its readings never change. The owner has settled that it shouldn't pass,
-and left that for a later ticket.
+15. A sensor with more than 1 in 100 of its readings in streaks never passes.
 
 ## Other rules
 - "Several units" are several sensors, and not several units of measure.
@@ -77,8 +74,10 @@ and left that for a later ticket.
 - A ceiling gets no guide, and never looks like a figure. It's rounded to the nearest, as a figure is.
 - Each limit gives each sensor the first verdict that applies, by unrounded numbers: `fail` if the
   report says that its readings never change, `fail` if the bottom of the figure's scatter is above
-  the limit, `pass` if the top of it or the ceiling is at or under the limit, and else `unsure`.
-  So a stuck sensor that has no points is `unsure`.
+  the limit, `unsure` if it has too many readings in streaks, `pass` if the top of that scatter or the
+  ceiling is at or under the limit, and else `unsure`. So a stuck sensor with no points is `unsure`.
+- Readings are equal if they're the same number, as `0`, `-0` and `0.0` are. A sensor that has no
+  points, or never changes, is warned of for its streaks too. `points` gives no such warning.
 - The exit code is 3 if any verdict is `fail`, else 4 if any is `unsure`, and the whole output is
   still printed or saved. A refusal or a bad option still exits with 1 or 2, and gives no verdicts.
 - A limit has to be a finite number above zero, and `points` takes none. If one is given twice, the

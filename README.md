@@ -52,11 +52,26 @@ plot has them in its table, and draws each limit as a gray, dotted line.
 | Verdict | When | Exit code, if it's the worst |
 |-|-|-|
 | `fail` | The readings never change, or the bottom of the figure's scatter is above the limit. | 3 |
-| `pass` | Otherwise, the top of that scatter, or the ceiling (`at_most`), is at or under the limit. | 0 |
-| `unsure` | The limit is within the scatter or under the ceiling, or there's no evidence. | 4 |
+| `pass` | Otherwise, the top of that scatter, or the ceiling (`at_most`), is at or under the limit, and at most 1 in 100 of the readings are in streaks. | 0 |
+| `unsure` | The limit is within the scatter or under the ceiling, there's no evidence, or too many readings are in streaks. | 4 |
 
 The whole output is printed or saved whatever the verdicts are. A refusal exits with 1 and a bad
 option with 2, with no verdicts. That includes a `plot` with no point to draw.
+
+### Stuck or coarse readings
+
+A sensor that sticks looks quieter than it is. A *streak* is 100 or more equal readings in a row.
+Gaps don't end one, and missing or skipped readings aren't counted. If more than 1 in 100 of a
+sensor's readings are in streaks, each `pass` becomes `unsure`, and its numbers and other verdicts
+stay. With or without limits, the report and the plot's table then have a line like this, and
+`figures` says the same on standard error:
+
+    It may be stuck or too coarse: 1,296,000 readings are in streaks.
+
+The rule can't tell a stuck sensor from a good one whose readings are coarse, or are logged 100 times
+as fast as they're updated. It misses a sensor that sticks for under 100 readings at a time, or for at
+most 1% of them, or whose last digit still flickers. Coarse readings with shorter streaks can still
+read too low, and pass.
 
 ### Where a verdict can mislead
 
@@ -66,8 +81,6 @@ option with 2, with no verdicts. That includes a `plot` with no point to draw.
   a random walk of 10 °/h/√h, 5 got a ceiling under 10, and one got 6.6.
 - **So can a slow filter.** With a time constant of 10 s, white noise of 0.3 °/√h got a ceiling of
   0.03, and passed a limit of 0.2. A filter can lower a figure too, so record without one if you can.
-- **A sensor that sticks partway isn't called stuck,** and looks quieter. `unit-c` passes
-  `--max-white 0.2` if its readings freeze after the first tenth. This is a known fault.
 
 ## Skipping a warm-up or a bump
 
@@ -181,7 +194,7 @@ These rules are proved. Where a proof covers only part of a rule, the last colum
 | Points | An averaging length that's tried gets a point exactly when it has enough disjoint pairs. | Which lengths are tried. |
 | Figures | A kind of noise gets a figure exactly when a stretch is long enough and holds its slope, where "Reading the results" says that it's sought. The figure is read only from the earliest such stretch, at its full length. | The fit that turns a stretch into a value. |
 | Ceilings | Only a kind of noise with no figure gets a ceiling. It's the lowest value read through the top of a band, among the points that count. There's none only if no point counts. | That the formula is the textbook's. |
-| Verdicts | Each verdict follows the table in "Judging a lot". A pass needs the sensor's own figure, or one of its own bands, to be within the limit. Raising a limit never makes a verdict worse. | Telling that the readings never change, which goes by a first point of zero. |
+| Verdicts | Each verdict follows the table in "Judging a lot". A pass needs the sensor's own figure, or one of its own bands, to be within the limit, and at most 1 in 100 of its readings to be counted as in streaks. Raising a limit never makes a verdict worse. | Counting the readings in streaks. Telling that the readings never change, which goes by a first point of zero. |
 | Exit code | The verdicts give 3 if any is `fail`, else 4 if any is `unsure`, and else 0. | That each command exits with that, after its whole output is written. |
 | Your files | Only saving the output can change a file. Saving to a new name never replaces anything. A file that's already there is checked before it's replaced. | That the check tells a whole result from a file with anything else in it, or one that's being written, and is made again when the output is ready. |
 

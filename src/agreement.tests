@@ -37,7 +37,14 @@ fn rows_of(list: Str) -> List<Row> {
 }
 
 // Checks a row of `figures` against the sensor's row for white noise, and its points.
-fn expect_modeled_row(row: Row, kind: Textbook, white: Row, points: [Row], is_stuck: Bool, has_streaks: Bool) {
+fn expect_modeled_row(
+  row: Row,
+  kind: Textbook,
+  white: Row,
+  points: [Row],
+  is_stuck: Bool,
+  has_streaks: Bool,
+) {
   start = white.number("from_s") else 1.0
   lowest = points
     .filter(point => point.known("tau_s") >= start and point.known("deviation_deg_h") != 0.0)

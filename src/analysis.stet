@@ -8,6 +8,7 @@ import ./noise
 import ./pair_rules { deviation_of, disjoint_pairs_in, pairs_in }
 import ./recording { Column, Recording }
 import ./runs { Run }
+import ./streaks
 
 // What a recording's readings are measured in. Results are always in degrees an hour.
 pub table RateUnit | degrees_per_hour: F64 {
@@ -49,6 +50,7 @@ pub data Sensor {
   readings: Int,
   gaps: Int,
   skipped: Int? = none,  // It's none if the user gave no range to skip.
+  in_streaks: Int = 0,   // How many of the readings are in streaks.
   points: List<Point>,
 }
 
@@ -95,6 +97,7 @@ pub fn analyze(
     readings: all_runs.sum(run => run.size()),
     gaps: max(all_runs.size - 1, 0),
     skipped: column.skipped,
+    in_streaks: streaks.count(column.readings),
     points,
   }
 }
@@ -128,6 +131,9 @@ fn with_units_and_band(
 
 // Whether the readings never change between gaps, as when a sensor has failed.
 pub fn Sensor.is_stuck(self) -> Bool { @points.first()?.deviation == 0.0 }
+
+// Whether more than 1 in 100 of the readings are in streaks, which make the curve too low.
+pub fn Sensor.may_be_stuck(self) -> Bool { 100 * @in_streaks > @readings }
 
 // The point that's surest to be low. The lowest one is often just a dip in the scatter of the tail.
 //

@@ -370,6 +370,20 @@ test "with limits, no line of the table runs into the next, or off the page" {
   }
 }
 
+test "a warning of streaks is under its sensor's counts, clear of the figures and the next row" {
+  name = "long".repeat(each(1, 12))
+  sensor = Sensor { ..stepped(), name, readings: 43_200_000, in_streaks: 41_296_000 }
+  picture = Picture(svg([sensor, stepped()], each(Limits {}, Limits { max_white: 0.3 })))
+  warning = picture.text("It may be stuck or too coarse: 41,296,000 readings are in streaks.")
+  counts = picture.text("43,200,000 readings at 10 Hz, 0 gaps")
+  expect warning.number("x") == counts.number("x")
+  expect warning.number("y") == counts.number("y") + 15.0
+  expect warning.number("y") + 26.0 <= picture.text("stepped").number("y")
+
+  // It's 320 pixels wide in Helvetica, at a size of 11.
+  expect warning.number("x") + 320.0 * warning.number("font-size") / 11.0 <= first_column - 8.0
+}
+
 fn only(kind: Kind, limit: Limit) -> Limits {
   match kind {
     :white => Limits { max_white: limit }

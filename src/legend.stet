@@ -24,7 +24,8 @@ fn room_for_limits(limits: Limits) -> F64 {
 }
 
 fn height_of_row(sensor: Sensor, limits: Limits) -> F64 {
-  row_height + max(line_height * F64(wrapped(sensor.name).size - 1), room_for_limits(limits))
+  extra_lines = wrapped(sensor.name).size - if sensor.may_be_stuck() { 0 } else { 1 }
+  row_height + max(line_height * F64(extra_lines), room_for_limits(limits))
 }
 
 fn legend(sensors: [Sensor], limits: Limits) -> Html {
@@ -70,8 +71,15 @@ fn legend_row(sensor: Sensor, color: Str, y: F64) -> Html {
   """
     <path d="M{px(left)},{px(y)}H{px(right)}" stroke="#d0d4d9"/>
     <path d="M{px(left)},{px(y + 14.0)}h22" stroke="{color}" stroke-width="4"/>
-    {name}{cells}
+    {name}{drawn_warning(sensor, y)}{cells}
     """
+}
+
+// It goes under the sensor's name and counts.
+fn drawn_warning(sensor: Sensor, y: F64) -> Html {
+  warning = report.streak_warning(sensor) else return ""
+  baseline = y + 19.0 + line_height * F64(wrapped(sensor.name).size + 1)
+  "<text x='{px(name_left)}' y='{px(baseline)}' font-size='{px(detail_size(warning))}' fill='{verdict_color(:unsure)}'>{warning}</text>\n"
 }
 
 fn drawn_verdicts(sensor: Sensor, limits: Limits, baseline: F64) -> Html {
@@ -132,8 +140,8 @@ fn drawn_cell(lines: [Text], detail: Str, x: F64, y: F64, color: Str) -> Html {
   "{parts}<text x='{px(x)}' y='{px(baseline)}' font-size='{px(detail_size(detail))}' fill='#666'>{detail}</text>\n"
 }
 
-// Only a sensor's counts can be long, with `--skip`. At full size, 58 characters of those fit
-// before the first column.
+// Only the lines under a sensor's name can be long. At full size, 58 characters of those fit before
+// the first column.
 fn detail_size(detail: Str) -> F64 { 11.0 * 58.0 / F64(max(detail.char_count(), 58)) }
 
 fn wrapped(name: Str) -> List<Text> {

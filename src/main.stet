@@ -137,6 +137,18 @@ fn write_judged<E>(
   verdicts.exit_code(sensors, limits)
 }
 
+// The list has no room for a warning, so that goes to standard error.
+fn figures_with_warnings(sensors: [Sensor], limits: Limits) -> Text {
+  for sensor in sensors {
+    if not sensor.may_be_stuck() { continue }
+    name = system.unquoted_line(sensor.name)
+    count = system.unquoted_line(sensor.in_streaks.with_commas())
+    Log.line("allan: {name} may be stuck or too coarse: {count} readings are in streaks")
+  }
+
+  report.figures_csv(sensors, limits)
+}
+
 fn write_simulation(settings: Simulation) {
   rows = (settings.hours * 3600.0 * settings.rate).round().to_int()
     else fail Refusal { message: "that's too many readings to count" }
@@ -157,7 +169,7 @@ fn run(command: Command) -> u8 {
     :report(files, options, limits) => return write_judged(files, options, limits, report.text)
     :points(files, options) => write(report.points_csv(read_sensors(files, options)), options)
     :figures(files, options, limits) =>
-      return write_judged(files, options, limits, report.figures_csv)
+      return write_judged(files, options, limits, figures_with_warnings)
     :simulate(settings) => write_simulation(settings)
   }
 

@@ -99,8 +99,14 @@ pub fn extent(sensor: Sensor) -> Text {
   "{readings} at {rate} Hz, {sensor.gaps.with_noun("gap", "gaps")}{skipped}"
 }
 
+pub fn streak_warning(sensor: Sensor) -> Text? {
+  if not sensor.may_be_stuck() { return none }
+  "It may be stuck or too coarse: {sensor.in_streaks.with_commas()} readings are in streaks."
+}
+
 fn section(sensor: Sensor) -> Text {
-  heading = "{printf.replace_control_chars(sensor.name)}: {extent(sensor)}\n"
+  var heading = "{printf.replace_control_chars(sensor.name)}: {extent(sensor)}\n"
+  if streak_warning(sensor) is some(warning) { heading.add("{warning}\n") }
   best = sensor.best_point() else return "{heading}\nNo averaging time has enough pairs.\n"
   outlook = if sensor.rises_after(best) {
     "Longer averages get worse."

@@ -58,6 +58,7 @@ fn after_report(text: Str) -> Str? {
 
 fn after_section(text: Str) -> Str? {
   var rest = try after_heading(text)
+  rest = after(rest, "It may be stuck or too coarse: _ readings are in streaks.\n") else rest
   rest = after(rest, "\nNo averaging time has enough pairs.\n") else try after_curve(rest)
   after_verdicts(rest) else rest
 }

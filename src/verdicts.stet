@@ -38,24 +38,28 @@ spec fn is_shown_within(points: [Point], kind: Kind, limit: F64) -> Bool {
 pub fn judge(sensor: Sensor, kind: Kind, limit: Limit) -> Verdict {
   spec shown = noise.evidence(sensor.points, kind)
   spec never_changes = sensor.points.size > 0 and sensor.points[0].deviation == 0.0
+  spec has_few_streaks = 100 * sensor.in_streaks <= sensor.readings
 
   claim (result is :failed) == (never_changes or (shown is :figure(figure) and figure.low > limit))
   claim if result is not :failed {
     (result is :passed)
-      == ((shown is :figure(figure) and figure.high <= limit)
-        or (shown is :ceiling(most) and most <= limit))
+      == (has_few_streaks
+        and ((shown is :figure(figure) and figure.high <= limit)
+          or (shown is :ceiling(most) and most <= limit)))
   }
 
   // Nothing passes for want of evidence: the sensor's own curve has to show that it's in the limit.
   claim if result is :passed {
     sensor.points.size > 0
       and sensor.points[0].deviation != 0.0
+      and has_few_streaks
       and is_shown_within(sensor.points, kind, limit)
   }
 
   if sensor.is_stuck() { return :failed }
   match noise.evidence(sensor.points, kind) {
     :figure(figure) if figure.low > limit => :failed
+    _ if sensor.may_be_stuck() => :unsure
     :figure(figure) if figure.high <= limit => :passed
     :ceiling(ceiling) if ceiling <= limit => :passed
     else => :unsure

@@ -32,3 +32,10 @@ done
 grep -Eq '^cut,bias,deg/h,,,,,,2[0-9.]+,10,unsure$' figures.out
 [ "$(tail -n 1 report.out)" = 'unsure: bias instability, limit 10 °/h' ]
 python3 -c 'import xml.dom.minidom; xml.dom.minidom.parse("plot.out")'
+
+# A sensor that freezes after its first tenth reads far too low, and doesn't pass.
+awk -F, -v OFS=, 'NR > 288001 { $2 = 0.01 } 1' whole.csv > frozen.csv
+code=0
+"$PROGRAM" figures frozen.csv --max-white 0.2 > figures.out 2> err || code=$?
+[ $code = 4 ]
+grep -q '^allan: frozen may be stuck or too coarse: 2,592,000 readings are in streaks$' err

@@ -1471,3 +1471,20 @@ test "a long streak is reported without limits, and with no change or no points"
     expect_replaced(report.stdout)
   })
 }
+
+test "a time unit is heeded in wide brackets, or after a dash or a no-break space" with scenarios {
+  (name, step) = each(
+    ("Time（ms）", 20),
+    ("time【ms】", 20),
+    ("time–ms", 20),
+    ("time\u{a0}ms", 20),
+    ("time（µs）", 20_000),
+  )
+  readings = [5, -18, -8, 1, 15, 0, -17, 3, -12, 12, -3, 18]
+  with_tool(() => {
+    rows = List.filled_by(readings.size, row => "{row * step},{readings[row]}")
+    write_file("a.csv", csv_file("{name},z", rows.join(" ")))
+    expect run_command("points a.csv --unit deg/h")
+      == listed("a,0.02,1,12.2233,8.201008,23.85602,11,6")
+  })
+}

@@ -1,4 +1,5 @@
 import random
+import unicode
 
 fn parse(text: [u8], layout: Layout = Layout {}) -> Recording {
   var reader = Reader.new(layout)
@@ -72,13 +73,48 @@ test "a unit is understood however it's spelled, and wherever it is in the name"
   }
 }
 
+// Every space, punctuation mark and symbol that Unicode has, and the spaces that have no width.
+fn separators() -> List<Char> {
+  List
+      .filled_by(0x20000, code => Char.of(u32(code)))
+      .filter_map(character => character)
+      .filter(character => unicode.category(character).label[0] is 'Z' | 'P' | 'S')
+    + ['\t', '\u{200b}', '\u{2060}', '\u{feff}']
+}
+
+fn quoted(name: Str) -> Text { "\"{name.replace("\"", "\"\"")}\"" }
+
+test "any space or punctuation sets a unit apart" {
+  (unit, seconds) = each(("ms", 1e-3), ("µs", 1e-6), ("Min", 60.0))
+  for mark in separators() {
+    for name in ["Time{mark}{unit}{mark}", "{unit}{mark}time", "時間{mark}{unit} time"] {
+      expect (name, parse("{quoted(name)},x\n0,1\n1,1").interval) == (name, seconds)
+    }
+
+    expect shown(parse("x,{quoted("elapsed{mark}seconds")}\n7,0\n5,1")) == ["x [7, 5]"]
+  }
+}
+
+test "a small t with only a unit is the time too, if what parts them isn't ASCII" {
+  for mark in separators().filter(character => Int(character) > 127) {
+    recording = parse("t{mark}°C,t{mark}ms{mark}\n7,0\n5,1\n6,60", Layout { rate: 1000.0 })
+    expect recording.follows_gap == [false, false, true]
+    expect shown(recording) == ["t{mark}°C [7, 5, 6]"]
+  }
+}
+
+test "a letter of any alphabet, or an accent, makes a unit part of another word" {
+  name = each("time éms", "time hôte", "time hμ", "time min\u{303}o", "time e\u{301}h")
+  expect parse("{name},x\n0,1\n1,1").interval == 1.0
+}
+
 test "a name without a unit means seconds" {
   name = each("time", "timestamps", "bus_time", "timeStatus", "MEMS time", "admin_time", "time_n")
   expect parse("{name},x\n0,1\n1,1").interval == 1.0
 }
 
 test "a name with two units isn't guessed at" {
-  name = each("h1_time_ms", "s1_time_min", "time_min (s)", "US time [ms]")
+  name = each("h1_time_ms", "s1_time_min", "time_min (s)", "US time [ms]", "time（h）（ms）")
   expect refusal("{name},x\n0,1\n1,1") == "the unit of {name} isn't clear, so give --time-unit"
   expect parse("{name},x\n0,1\n1,1", Layout { time_unit: :ms }).interval == 1e-3
 }

@@ -30,11 +30,13 @@ None.
   filled in.
 - The time column is the first whose name has "time" or the word "seconds" in it, is `t`, or starts
   with a small `t` and then `_`, a space, `(` or `[`. So `t (°C)` before `time` needs `--time time`.
-  Time stamps are plain numbers.
+  A small `t` with only a unit of time counts too if a space or mark that isn't ASCII follows the `t`,
+  as in `t（ms）`. Time stamps are plain numbers.
 - A letter of any alphabet beside `rad` makes it another word, so `µrad/s` is read as deg/s.
 - The time's unit is the one in its name, from nanoseconds to hours, as in `TimeUS` or
-  `time (milliseconds)`. A name with no known unit means seconds. One with two needs `--time-unit`,
-  unless they're seconds and a smaller unit, which wins.
+  `time (milliseconds)`. Anything but a letter or an accent, of any alphabet, sets it apart. A name
+  with no known unit means seconds. One with two needs `--time-unit`, unless they're seconds and a
+  smaller unit, which wins.
 - The usual time step is the mean of the steps that are within a factor of 1.6 of their median.
 - With `--rate`, it's one over that rate. Any time stamps still show the gaps, and have to advance.
 - Without `--rate`, a file is refused if its stamps show more than 10 gaps that are also more than 1

@@ -124,8 +124,9 @@ a sensor.
   Nothing else is recognized, so `mrad/s` and `radians` are read as deg/s, and `rad/h` as rad/s.
 - `--unit` takes `deg/s`, `rad/s` or `deg/h`, and overrides every name.
 - The time column is the first with "time" or the word "seconds" in its name, or with a small `t`
-  that's alone or starts the name before `_`, a space, `(` or `[`. `--time` and `--time-unit`
-  describe any other. If there's none, give `--rate`.
+  that's alone or starts the name before `_`, a space, `(` or `[`. `t（ms）` counts too. `--time` and
+  `--time-unit` describe any other. If there's none, give `--rate`.
+- Any space or punctuation sets the time's unit apart, as in `time_ms`, `Time（ms）` or `time–µs`.
 - Beside a time column, `--rate` says what step to expect. The stamps still show the gaps.
 - An empty or NaN cell, or a skip in the time, is a gap.
 - A last line with no line ending is left out, since a stopped logger may have cut it short. Unless

@@ -1,5 +1,6 @@
 // Reads a recording from CSV, a line at a time: a header, and then a row for each sample.
 import csv
+import unicode
 import ./skips
 import ./timing
 
@@ -336,10 +337,16 @@ fn cell_named(names: [Text], wanted: Str) -> Int {
     else fail Invalid { reason: "there's no column {wanted}, only {names.join(", ")}" }
 }
 
-const not_letters = ascii_set_where(c => not c.is_letter())
+// An accent may be a character of its own, after its letter.
+fn is_in_word(character: Char) -> Bool {
+  unicode.is_letter(character) or unicode.category(character) is :nonspacing_mark
+}
 
 fn words_of(name: Str) -> List<Text> {
-  name.lower_ascii().split_in(not_letters).map(word => Text(word))
+  unicode
+    .split_where(name.lower_ascii(), character => not is_in_word(character))
+    .filter(word => not word.is_empty())
+    .map(word => Text(word))
 }
 
 fn names_a_time(name: Str) -> Bool {
@@ -347,6 +354,13 @@ fn names_a_time(name: Str) -> Bool {
     or name == "t"
     or ["t_", "t ", "t(", "t["].any(start => name.starts_with(start))
     or words_of(name).has("seconds")
+    or is_t_with_wide_unit(name)
+}
+
+// As in `t（ms）`. It needs a unit of time, since `t（°C）` is a sensor.
+fn is_t_with_wide_unit(name: Str) -> Bool {
+  ["t", unit] = words_of(name) else return false
+  name.starts_with("t") and name[1] > 127 and unit_spelled(unit) is not none
 }
 
 // As in `time_ms`, `TimeUS` or `timestamp [nanoseconds]`.

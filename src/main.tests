@@ -1488,3 +1488,23 @@ test "a time unit is heeded in wide brackets, or after a dash or a no-break spac
       == listed("a,0.02,1,12.2233,8.201008,23.85602,11,6")
   })
 }
+
+test "a rise that the later points rule out isn't quoted as a random walk" with scenarios {
+  (ruled_out, kept) = (readings_in(samples.strong_cycle), readings_in(samples.weak_cycle))
+  with_tool(() => {
+    write_file("e.csv", columns_file([("ruled_out", ruled_out), ("kept", kept)]))
+    expect run_command("figures e.csv --unit deg/h --max-walk 250") == CommandResult {
+      exit_code: 3,
+      stdout: figures_list("""
+        ruled_out,white,deg/sqrt(h),,,,,,0.1838549,,
+        ruled_out,bias,deg/h,,,,,,12.65821,,
+        ruled_out,walk,deg/h/sqrt(h),,,,,,166.0593,250,pass
+        kept,white,deg/sqrt(h),,,,,,0.1834081,,
+        kept,bias,deg/h,,,,,,10.74366,,
+        kept,walk,deg/h/sqrt(h),307.413,261.0612,374.7953,4,20,,250,fail
+        """),
+    }
+
+    expect_agreement("e.csv --unit deg/h", "--max-white 1 --max-bias 20 --max-walk 250")
+  })
+}

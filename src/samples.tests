@@ -104,3 +104,56 @@ pub const before_sticking = """
   5 20 18 -13 -8 13 4 -14 5 -11 -9 -13 -3 22 4 -1 25 -5 -1 -3 4 -3 15 -3 6 2 -9 -10 -1 -23 0 1 1 -1
   4 -3 6 -16 9 -9 5 -5 -4 -8
   """
+
+// Readings at 1 Hz, in deg/h, with a slow cycle that later points show to be no random walk.
+pub const strong_cycle = """
+  0 6 36 16 26 8 17 13 26 39 18 34 27 25 39 -7 11 24 21 12 10 4 -11 -7 -22 -28 -28 -32 -25 -24 -36
+  -14 -39 -42 -12 -24 -21 -22 -26 -7 1 -21 -7 -17 7 -2 -2 6 -26 1 28 9 -8 4 -1 3 -8 -2 2 -5 -1 -25
+  -13 -19 -29 -26 -15 -31 -51 -59 -46 -37 -47 -41 -27 -40 -30 -47 -19 -27 -11 -11 -31 3 -24 -9 -5
+  -16 5 4 -15 -2 -7 -21 -20 -19 -7 -7 -1 -20 -37 -17 -14 -27 -32 -52 -33 -44 -10 -35 -40 -48 -45 -29
+  -32 -44 -38 -29 -12 -18 -31 -18 -10 -5 -9 5 -10 -14 -3 5 4 -21 3 -18 -17 -15 -29 -20 -39 -17 -9
+  -39 -40 -26 -38 -43 -44 -55 -32 -46 -56 -52 -43 -38 -26 -41 -33 -40 -27 -39 -37 -37 -22 -21 -17
+  -29 -40 -29 -26 -19 -18 -14 -11 -32 -24 -9 -4 -25 -40 -44 -33 -39 -49 -47 -54 -50 -45 -54 -66 -62
+  -58 -46 -42 -40 -51 -53 -48 -52 -48 -58 -50 -28 -32 -28 -13 -37 -44 -11 -34 -32 -35 -15 -15 -21
+  -12 -28 -21 -31 -35 -44 -43 -33 -57 -51 -42 -55 -51 -60 -38 -34 -67 -53 -57 -58 -60 -39 -46 -49
+  -48 -54 -40 -39 -25 -20 -39 -31 -27 -31 -21 -3 -31 -14 -11 -18 -27 -29 -7 -53 -36 -48 -40 -46 -59
+  -67 -29 -45 -26 -52 -25 -59 -62 -40 -49 -45 -39 -33 -31 -52 -41 -31 7 -11 -17 -1 -3 -17 -22 27 -7
+  3 6 -5 10 -2 2 -6 -11 -6 -20 -1 -22 -27 -38 -19 -39 -45 -26 -39 -28 -48 -42 -43 -26 -19 -36 -35
+  -18 -16 -25 -20 -26 -15 -6 -6 8 -4 17 -11 9 2 23 5 23 8 9 5 10 -2 1 -6 -5 -9 0 -21 -18 -17 -36 -42
+  -20 -25 -29 -35 -30 -31 -37 -39 -28 0 -30 -19 6 -6 15 -9 5 8 9 -5 28 18 15 4 5 7 8 14 2 4 -10 -6
+  -9 -8 -24 -15 -32 -29 -25 -19 -33 -24 -48 -47 -30 -30 -33 -11 -18 -14 -24 -32 -28 -2 -14 -11 -8
+  -15 11 -11 2 -12 -16 -3 5 1 -23 -17 -5 -8 -36 -27 -24 -35 -34 -31 -32 -26 -48 -35 -35 -52 -43 -57
+  -22 -46 -34 -28 -43 -47 -28 -28 -13 -7 -3 10 -21 1 -4 -9 14 6 -6 -1 9 4 7 7 2 -29 -7 4 -4 -27 -8
+  -30 -49 -30 -48 -35 -20 -31 -30 -33 -25 -51 -60 -54 -32 -31 -50 -11 -22 -29 -21 -22 -7 -7 0 14 13
+  2 -9 5 -3 2 10 -17 -6 2 2 -15 -15 -39 -39 -42 -49 -27 -44 -36 -40 -40 -50 -57 -47 -35 -50 -35 -48
+  -20 -43 -37 -45 -48 -14 -25 -8 -23 -28 -21 -8 -19 -4 -27 -9 -23 -10 -25 -33 -21 -31 -27 -40 -40
+  -60 -63 -37 -66 -49 -68 -62 -60 -66 -51 -63 -71 -67 -53 -54 -33 -57 -45 -52 -38 -35 -46 -22 -43
+  -17 -22 -9 -11 -16 -37 -13 -4 -31 -29 -34 -40 -49 -29 -56 -35 -66 -37 -53 -59 -59 -56 -48 -78 -53
+  -57 -51 -66 -61 -59 -41 -58 -34 -40
+  """
+
+// The same, but the later points don't quite rule a random walk out.
+pub const weak_cycle = """
+  -6 3 6 -1 21 8 36 24 4 3 -1 4 21 41 14 15 8 25 12 4 -3 -7 9 -9 16 5 12 1 -7 -4 -19 11 -3 -3 -7 -11
+  11 -17 -8 -18 -9 -20 -24 -15 -34 -25 -18 -24 -23 -18 -49 -21 1 -18 -13 -9 -10 -24 -3 -4 -16 0 -13
+  14 13 8 8 23 27 0 12 14 12 21 17 38 2 15 -4 13 35 20 30 26 -10 -15 8 6 6 -9 11 6 -3 -12 3 -7 -17
+  -4 1 -27 -28 6 -25 -14 -4 -11 -27 -21 -9 -11 -10 -17 -2 -30 4 -9 -10 -23 8 -9 27 -3 -10 15 11 21
+  -1 27 -17 16 -19 -4 1 18 -11 -2 2 1 -19 10 4 1 21 -4 0 2 -6 0 8 -2 -4 3 -21 -19 -12 -16 -20 -30
+  -42 -10 -36 -39 -36 -21 -45 -22 -35 -35 -28 -17 -25 -15 -32 -36 -16 -15 -28 -1 -22 -32 -17 5 -27
+  -10 -17 9 -8 -18 7 -13 8 -1 3 3 11 -1 -3 -25 -11 -5 -10 -21 -1 -3 -39 -26 -14 -15 -22 -22 -24 -34
+  -34 -22 -28 -47 -58 -33 -32 -51 -52 -46 -36 -45 -47 -38 -33 -40 -43 -57 -53 -37 -46 -40 -61 -43
+  -37 -40 -32 -42 -35 -43 -16 -18 -24 -35 -30 -15 -21 0 -25 -20 2 -12 -11 5 -6 3 3 -29 -13 -8 -22 -6
+  -21 -20 -27 -24 -21 -38 -34 -33 -37 -38 -29 -39 -27 -58 -41 -51 -45 -47 -31 -40 -59 -50 -50 -51
+  -40 -43 -38 -36 -34 -61 -42 -26 -36 -31 -26 -20 -31 -24 -22 -23 -11 12 -10 -13 -10 -2 -7 -6 -16 8
+  8 16 -4 2 12 7 -9 7 -3 -3 1 -12 8 -28 -11 -9 -19 -13 -27 -38 -26 -39 -30 -29 -20 -38 -26 -20 -41
+  -40 -36 -33 -28 -38 -35 -37 -26 -21 -27 -44 -32 -14 2 -35 -18 -19 -19 -12 -17 -12 5 9 -1 -9 -5 28
+  -12 5 -24 -5 5 0 -7 1 15 0 17 -8 -6 -17 -13 -11 -12 -17 -8 -16 -6 -38 -24 -17 -30 -39 -29 -34 -42
+  -37 -44 -56 -31 -20 -38 -52 -27 -45 -24 -33 -49 -38 -45 -36 -39 -47 -35 -52 -20 -41 -37 -29 -25
+  -10 -32 -11 4 -5 -1 6 -2 -4 20 -6 -8 -14 4 6 -2 -29 -10 -12 1 -20 -16 -22 -26 -7 -25 -20 -16 -22
+  -45 -26 -21 -28 -19 -25 -50 -53 -38 -40 -39 -30 -25 -34 -50 -35 -36 -27 -26 -38 -38 -31 -49 -25
+  -20 -7 -8 -13 -18 -23 -26 -20 -10 8 5 6 -16 15 0 18 5 5 7 -3 22 8 2 -1 11 0 -2 4 -3 14 6 -19 -7 1
+  -17 -19 -21 -13 -14 1 -18 -19 -28 -33 -23 -22 -31 -29 -31 -29 -26 -28 -34 -21 -16 -11 -19 -16 -16
+  -19 -10 -18 -32 -30 -21 -5 -25 18 -3 -9 6 4 7 21 0 14 -3 33 8 3 11 5 1 11 19 -10 13 17 1 -6 12 -8
+  -10 -4 -4 15 -26 -13 -11 -25 -20 -25 -30 -32 -18 -10 -21 -28 -8 -28 -23 -35 -31 -40 -33 -29 -20
+  -15 -18 -26 -3 -8 -17 -7
+  """

@@ -56,6 +56,13 @@ fn expect_modeled_row(
     expect row.get("at_most") == ""
   }
 
+  if kind is :walk and row.number("low") is some(bottom) {
+    for point in points {
+      (tau, high) = (point.known("tau_s"), point.known("high_deg_h"))
+      if tau > row.known("to_s") and high > 0.0 { expect bottom <= 2.0 * kind.through(high, tau) }
+    }
+  }
+
   limit = row.known("limit")
   top = row.number("high") else row.number("at_most")
   expect row.get("verdict")

@@ -144,6 +144,13 @@ fn start_at_one_second(points: [Point]) -> Size {
   last_early + 1
 }
 
+// Whether a later point shows that a figure is far too high to be a random walk.
+spec fn is_ruled_out(figure: Figure, points: [Point]) -> Bool {
+  figure.kind is :walk and any i in figure.stretch.last + 1..points.size {
+    points[i].deviation > 0.0 and figure.low > 2.0 * read_through(points[i], :walk)
+  }
+}
+
 pub fn figures(points: [Point]) -> List<Figure> {
   claim every figure in result {
     is_sustained(points, figure.stretch.first, figure.stretch.last, figure.kind)
@@ -153,6 +160,8 @@ pub fn figures(points: [Point]) -> List<Figure> {
   claim every figure in result {
     is_earliest(points, start_for(figure.kind, result, points), figure.stretch, figure.kind)
   }
+
+  claim every figure in result { not is_ruled_out(figure, points) }
 
   // Without white noise to show where a filter's rise ends, nothing is read from before 1 s.
   claim if every figure in result { figure.kind is not :white } {

@@ -85,6 +85,34 @@ test "after a white stretch, drift is read however early it starts" {
   expect kinds(slowed(points, 1e-5)) == [:white, kind]
 }
 
+// A random walk of 60 °/h/√h from 1 to 100 s, whose scatter goes down to 48, and a cliff after it.
+// The band of one later point has its top on the line of a random walk of `allowed`.
+fn rise_and_dip(dip: Size, allowed: F64) -> List<Point> {
+  var points = ideal(tau => if tau <= 100.0 { (tau / 3.0).sqrt() } else { 1e4 / tau.pow(0.25) })
+    .map(point => Point { ..point, low: 0.8 * point.deviation, high: 1.25 * point.deviation })
+  high = allowed / 60.0 * (points[dip].tau / 3.0).sqrt()
+  points[dip] = Point { ..points[dip], deviation: 0.8 * high, low: 0.6 * high, high }
+  points
+}
+
+test "a random walk is dropped if any later band allows under half the bottom of its scatter" {
+  dip = each(28..48)
+  expect kinds(rise_and_dip(dip, 24.001)) == [:walk]
+  expect kinds(rise_and_dip(dip, 0.0)) == [:walk]
+  expect kinds(rise_and_dip(dip, 23.999)).is_empty()
+  expect has_ceiling(rise_and_dip(dip, 23.999), :walk, 23.999)
+}
+
+test "no later stretch is tried for it, and an earlier dip doesn't count" {
+  expect kinds(ideal(tau => tau.sqrt() * if tau <= 100.0 { 1.0 } else { 0.1 })).is_empty()
+  expect kinds(ideal(tau => tau.sqrt() * if tau <= 2.0 { 0.1 } else { 1.0 })) == [:walk]
+}
+
+test "a later dip costs white noise and bias instability nothing" {
+  kind = each(Kind.white, Kind.bias)
+  expect kinds(ideal(tau => if tau <= 100.0 { tau.pow(kind.slope) } else { 1e-3 / tau })) == [kind]
+}
+
 test "a stuck sensor gives no figure" { expect kinds(ideal(_ => 0.0)).is_empty() }
 
 // The three are far enough apart that each has a stretch of its own, which takes a long recording.

@@ -68,6 +68,9 @@ None.
   gets no bias instability.
 - Each kind of noise is read from the earliest stretch that holds its slope. A flat or rising stretch
   that starts before the white noise is taken for the sensor's filter, and isn't quoted.
+- A random walk is not seen if the bottom of its figure's scatter is more than twice the value read
+  through the top of any later point's band, leaving out points of zero. It then gets its usual
+  ceiling, and no later stretch is tried.
 - With no white stretch, flat and rising ones are sought only among the points at 1 s or later. That
   goes by the four digits of the report's τ column, so 0.99995 s counts and 0.9996 s doesn't.
 - A kind of noise with no figure gets a ceiling: the lowest value read from a line of its slope

@@ -178,6 +178,14 @@ sought only from the start of the white one or, if there's none, among the point
 slower filter can still pass for drift. Scatter in the tail can pass for white noise too, and then
 hides any drift before it.
 
+A slow cycle, such as an air conditioner makes, rises as a random walk does and then falls back. So a
+value is read through the top of each later band, as for a ceiling. If the bottom of the figure's
+scatter is more than twice any of those, random walk is not seen, and no later stretch is tried.
+- **A slower or weaker cycle can still pass for random walk.** In eight hours with a true 20 °/h/√h, a
+  sine of 0.004 °/s is caught if its period is 10 minutes. At 30 minutes it's quoted as 47.7.
+- **A low `--min-pairs` can cost a true figure,** since the last points then scatter more. With
+  `--min-pairs 1`, 7 of 481 true figures in 67-minute runs were lost. With the default, none was.
+
 A *pair* is two neighboring averages. Pairs overlap, so a point also says how many are *disjoint*,
 sharing no reading. It's left off if that's under 5, or under `--min-pairs`.
 
@@ -193,7 +201,7 @@ These rules are proved. Where a proof covers only part of a rule, the last colum
 | Pairs | A point counts every pair that spans no gap, and no other. Its count of disjoint pairs is the most that could be chosen from those. | |
 | Deviations | A point's deviation comes from just those pairs, each used once. No reading across a gap affects a pair. | That what's worked out for a pair is the difference of its two averages. |
 | Points | An averaging length that's tried gets a point exactly when it has enough disjoint pairs. | Which lengths are tried. |
-| Figures | A kind of noise gets a figure exactly when a stretch is long enough and holds its slope, where "Reading the results" says that it's sought. The figure is read only from the earliest such stretch, at its full length. | The fit that turns a stretch into a value. |
+| Figures | A kind of noise gets a figure exactly when a stretch is long enough and holds its slope, where "Reading the results" says that it's sought, except for a random walk that a later band rules out. The figure is read only from the earliest such stretch, at its full length. | The fit that turns a stretch into a value. |
 | Ceilings | Only a kind of noise with no figure gets a ceiling. It's the lowest value read through the top of a band, among the points that count. There's none only if no point counts. | That the formula is the textbook's. |
 | Verdicts | Each verdict follows the table in "Judging a lot". A pass needs the sensor's own figure, or one of its own bands, to be within the limit, and at most 1 in 100 of its readings to be counted as in streaks. Raising a limit never makes a verdict worse. | Counting the readings in streaks. Telling that the readings never change, which goes by a first point of zero. |
 | Exit code | The verdicts give 3 if any is `fail`, else 4 if any is `unsure`, and else 0. | That each command exits with that, after its whole output is written. |

@@ -151,6 +151,11 @@ spec fn is_ruled_out(figure: Figure, points: [Point]) -> Bool {
   }
 }
 
+spec fn has_false_walk(points: [Point], start: Size) -> Bool {
+  find_stretch(points, start, :walk) is some(stretch)
+    and is_ruled_out(read_figure(points[stretch.first..stretch.last + 1], stretch, :walk), points)
+}
+
 pub fn figures(points: [Point]) -> List<Figure> {
   claim every figure in result {
     is_sustained(points, figure.stretch.first, figure.stretch.last, figure.kind)
@@ -170,11 +175,13 @@ pub fn figures(points: [Point]) -> List<Figure> {
     }
   }
 
-  // Each kind has at most one figure, and it only goes without if it has no stretch.
+  // Each kind has at most one figure, and it only goes without if it has no stretch, or if its
+  // earliest one is ruled out.
   claim every i in 1..result.size { Int(result[i - 1].kind) < Int(result[i].kind) }
   claim every kind: Kind {
     (any figure in result { figure.kind == kind })
       or none_begins(points, start_for(kind, result, points), points.size, kind)
+      or (kind is :walk and has_false_walk(points, start_for(kind, result, points)))
   }
 
   // A rise or a shelf before the white noise comes from the sensor's filter, and isn't drift. With
@@ -186,10 +193,24 @@ pub fn figures(points: [Point]) -> List<Figure> {
   for kind in Kind.all {
     earliest = if kind is :white { white } else { find_stretch(points, settled, kind) }
     stretch = earliest else continue
-    found.push(read_figure(points[stretch.first..stretch.last + 1], stretch, kind))
+    figure = read_figure(points[stretch.first..stretch.last + 1], stretch, kind)
+    if not may_be_a_cycle(figure, points) { found.push(figure) }
   }
 
   found
+}
+
+// A slow cycle rises as a random walk does, but then falls back. The factor leaves room for
+// scatter.
+fn may_be_a_cycle(figure: Figure, points: [Point]) -> Bool {
+  require figure.stretch.last < points.size
+
+  claim result == is_ruled_out(figure, points)
+
+  figure.kind is :walk
+    and points[figure.stretch.last + 1..].any(
+      point => point.deviation > 0.0 and figure.low > 2.0 * most_allowed_by(point, :walk)
+    )
 }
 
 // The value of the kind's line through the top of the point's band.
@@ -242,10 +263,11 @@ fn ceiling(points: [Point], kind: Kind) -> F64? {
     every point in points { not point.deviation > 0.0 }
   }
 
-  points
-    .filter(point => point.deviation > 0.0)
-    .map(point => point.high * (kind.read_at / point.tau).pow(kind.slope) * kind.scale)
-    .min()
+  points.filter(point => point.deviation > 0.0).map(point => most_allowed_by(point, kind)).min()
+}
+
+fn most_allowed_by(point: Point, kind: Kind) -> F64 {
+  point.high * (kind.read_at / point.tau).pow(kind.slope) * kind.scale
 }
 
 fn read_figure(inside: [Point], stretch: Stretch, kind: Kind) -> Figure {

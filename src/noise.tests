@@ -159,14 +159,20 @@ test "a figure is within what the points of its stretch give, whatever the other
   wobbles: [Wobble; 11],
   kind: Kind,
   outside: u8,
+  falls_after: Bool,
 ) {
   var points = ideal(tau => if 1.0 <= tau <= 10.0 {
     tau.pow(kind.slope)
   } else {
-    F64(outside) * 1000.0 * tau.powi(-2)
+    F64(outside) * 1000.0 * tau.powi(if tau < 1.0 or falls_after { -2 } else { 2 })
   })
 
   for i, wobble in wobbles { points[7 + i].deviation *= 1.0 + F64(wobble) / 1000.0 }
+
+  if kind is :walk and falls_after and outside > 0 {
+    expect figures(points).is_empty()
+    return
+  }
 
   [figure] = figures(points) else panic("only one stretch is straight")
   expect figure.kind == kind and figure.stretch == Stretch { first: 7, last: 17 }

@@ -1508,3 +1508,44 @@ test "a rise that the later points rule out isn't quoted as a random walk" with 
     expect_agreement("e.csv --unit deg/h", "--max-white 1 --max-bias 20 --max-walk 250")
   })
 }
+
+test "steps of 7 and 3 ms at 200 Hz are no gaps, in milliseconds, seconds or Unix time"
+    with scenarios {
+  readings = [
+    -3, 5, -2, -3, -9, -2, 11, 4, 10, 2, 4, 2, -17, 9, 5, 5, -17, -17, -9, -5, 3, 0, 5, -6,
+  ]
+  with_tool(() => {
+    for file in ["ms", "sec", "unix", "late"] {
+      var text = if file == "ms" { "time_ms,z\n" } else { "time,z\n" }
+      for row, reading in readings {
+        stamp = 200 + 5 * row + if row % 4 == 2 { 2 } else { 0 }
+        text.add(match file {
+          "ms" => "{stamp}"
+          "sec" => "0.{stamp}"
+          "unix" => "1800000000.{stamp}"
+          else => "1800000000.{stamp}{if row == 10 { 1 } else { 0 }}"
+        })
+
+        text.add(",{reading}\n")
+      }
+
+      write_file("{file}.csv", text)
+    }
+
+    expect run_command("points ms.csv sec.csv unix.csv late.csv --rate 200 --unit deg/h")
+      == listed("""
+        ms,0.005,1,7.164223,5.321591,10.96238,23,12
+        ms,0.01,2,6.681976,4.686284,11.62003,21,6
+        sec,0.005,1,7.164223,5.321591,10.96238,23,12
+        sec,0.01,2,6.681976,4.686284,11.62003,21,6
+        unix,0.005,1,7.164223,5.321591,10.96238,23,12
+        unix,0.01,2,6.681976,4.686284,11.62003,21,6
+        late,0.005,1,7.484905,5.513147,11.65451,21,11
+        late,0.01,2,7.052325,4.845949,12.90836,17,5
+        """)
+
+    write_file("a.csv", csv_file("time,z", "0.100,1 0.105,2 0.112,1 0.115,2 0.120,1"))
+    expect run_command("report a.csv --rate 200").stdout.lines()[0]
+      == "a: 5 readings at 200 Hz, 0 gaps"
+  })
+}

@@ -22,12 +22,16 @@ None.
 13. No reading outside my ranges is skipped, and without `--skip` none is, and no output mentions it.
 14. `-o` never destroys what I keep before or after a result.
 15. A sensor with more than 1 in 100 of its readings in streaks never passes.
+16. Stamps that are good to a millisecond show the same gaps in seconds as in milliseconds.
 
 ## Other rules
 - "Several units" are several sensors, and not several units of measure.
 - A column of row numbers or temperatures is a sensor like any other.
 - A gap is a missing reading, or a time step that's more than 40% off the usual one. Nothing is
-  filled in.
+  filled in. A step that's exactly 40% off is never one, in any unit.
+- Unless its stamps are whole milliseconds apart, a file's step may be past that 40%, or the factor of
+  1.6 below, by as much as rounding could explain. That's under a microsecond for Unix times, and
+  never more than a tenth of the usual step.
 - The time column is the first whose name has "time" or the word "seconds" in it, is `t`, or starts
   with a small `t` and then `_`, a space, `(` or `[`. So `t (°C)` before `time` needs `--time time`.
   A small `t` with only a unit of time counts too if a space or mark that isn't ASCII follows the `t`,

@@ -142,6 +142,10 @@ A time step is a gap if it's more than 40% off the usual one. That's one over `-
 it, and otherwise comes from the stamps. Without `--rate`, a file is refused if its stamps show more
 than 10 gaps, and those are also more than 1 in 100 of its steps.
 
+A step that's exactly 40% off is never a gap, and stamps that are good to a millisecond show the same
+gaps in any unit. With finer stamps, a step also gets the benefit of any rounding, which is under a
+microsecond for Unix times.
+
 - **If rows were lost,** give `--rate`. Only the unbroken runs of rows are averaged.
 - **If the stamps are coarse or bursty, and no row was lost,** remove the time column and give
   `--rate`. While the column is there, its false gaps still cut the averages short, and a stamp that
@@ -195,7 +199,7 @@ These rules are proved. Where a proof covers only part of a rule, the last colum
 
 | About | Proved | Only tested |
 |-|-|-|
-| Gaps | A time step is a gap exactly when it's more than 40% off the usual one, but for rounding (see below). Without time stamps, no step is. | Working out the usual step. |
+| Gaps | A time step is a gap exactly when it's more than 40% off the usual one, by more than is allowed for rounding. One that's more than 50% off always is. Without time stamps, no step is. | Working out each step, the usual one and the allowance. So that includes getting the same gaps in any unit. |
 | Poor stamps | Without `--rate`, stamps with too many gaps are refused. With it, any number of gaps is allowed, and your rate is used. | That nothing is saved after a refusal. |
 | Skipping | Just the readings in your ranges are taken out, but for rounding (see below). Their values leave no trace, and each is counted as skipped. The rate and the stamps' gaps stay the same. With no range, nothing changes. | Which line is a file's first row. |
 | Pairs | A point counts every pair that spans no gap, and no other. Its count of disjoint pairs is the most that could be chosen from those. | |
@@ -213,10 +217,8 @@ answers. So is the rule that the list, the report and the plot agree, and that l
 their numbers.
 
 The proofs don't rule these out:
-- **Rounding can put a time on the wrong side of an edge.** With stamps in seconds, a step that's
-  exactly 40% off, such as 3 or 7 ms at 200 Hz, often becomes a gap, which can change figures and
-  verdicts. With Unix times, a row that's exactly a hundredth of a step from FROM or TO can be wrongly
-  kept or skipped. REVIEWS.md has both bugs.
+- **Rounding can put a time on the wrong side of an edge.** With Unix times, a row that's exactly a
+  hundredth of a step from FROM or TO can be wrongly kept or skipped. REVIEWS.md has the bug.
 - **A bad sensor can pass.** What's proved is that a verdict follows the curve, and not that the curve
   shows the sensor's true noise. See "Where a verdict can mislead".
 - **A recording can be replaced at the last moment.** That takes a name that already held a file or a
@@ -228,6 +230,8 @@ The tests compare:
   CSV file to what `points` prints, with and without `--skip`
 - what each command prints with `--skip`, before and after the skipped values are changed, and with
   what it prints once they're erased from the file
+- the gaps with a model in whole numbers, in each unit of time and from starts up to a Unix time
+- the streaks with a model that tries every 100 readings in a row
 - the bands, the figures and the ceilings with simulated sensors whose noise is known
 - the ceilings and the verdicts with a model that works from what `points` and `figures` print
 - the plot with its own axes. It's read back from the SVG, and each dot, curve, band and guide has to

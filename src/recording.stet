@@ -2,7 +2,7 @@
 import csv
 import unicode
 import ./skips
-import ./timing
+import ./timing { Stamps }
 
 // Within these sizes, nothing that's worked out from a recording can overflow.
 const largest = 1e100
@@ -10,14 +10,13 @@ const smallest_interval = 1e-100
 
 pub type Rate = F64 where 1e-100 <= it <= 1e100, "has to be a positive number of samples a second"
 
-// Dividing by `seconds` would round, and make a gap of a step that's exactly 40% off a given rate.
-pub table TimeUnit | seconds: F64 | per_second: F64 {
-  s                | 1.0          | 1.0
-  ms               | 1e-3         | 1e3
-  us               | 1e-6         | 1e6
-  ns               | 1e-9         | 1e9
-  min              | 60.0         | 1.0 / 60.0
-  h                | 3600.0       | 1.0 / 3600.0
+pub table TimeUnit | seconds: F64 | milliseconds: F64 {
+  s                | 1.0          | 1e3
+  ms               | 1e-3         | 1.0
+  us               | 1e-6         | 1e-3
+  ns               | 1e-9         | 1e-6
+  min              | 60.0         | 60e3
+  h                | 3600.0       | 3600e3
 }
 
 // What the user said about the files. Whatever is left out is taken from the header.
@@ -190,17 +189,15 @@ fn assembled(timebase: Timebase, times: [F64], take columns: List<Column>) -> Re
     every is_late in result.follows_gap { not is_late }
   }
 
-  claim if succeeds and timebase is :stamps(_, _, none) {
-    times.size >= 2
-      and timing.marks_the_gaps(result.follows_gap, times, timing.usual_interval(times))
-      and not is_riddled(result.follows_gap)
+  claim if succeeds and timebase is :stamps(_, unit, none) {
+    has_trusted_gaps(result, Stamps(times, unit.milliseconds))
   }
 
   // A rate hides no gap that the stamps show, and no number of them gets the file refused.
   claim if timebase is :stamps(_, unit, some(rate)) {
     succeeds
       and identical(result.interval, 1.0 / rate)
-      and timing.marks_the_gaps(result.follows_gap, times, unit.per_second / rate)
+      and timing.marks_the_gaps(result.follows_gap, Stamps(times, unit.milliseconds), 1000.0 / rate)
   }
 
   match timebase {
@@ -209,10 +206,10 @@ fn assembled(timebase: Timebase, times: [F64], take columns: List<Column>) -> Re
       Recording { interval: 1.0 / rate, follows_gap, columns }
     }
     :stamps(_, unit, some(rate)) => {
-      follows_gap = timing.find_gaps(times, unit.per_second / rate)
+      follows_gap = Stamps(times, unit.milliseconds).find_gaps(1000.0 / rate)
       Recording { interval: 1.0 / rate, follows_gap, columns }
     }
-    :stamps(_, unit, none) => stamped(times, unit, columns)
+    :stamps(_, unit, none) => stamped(Stamps(times, unit.milliseconds), unit, columns)
   }
 }
 
@@ -222,30 +219,33 @@ spec fn is_riddled(follows_gap: [Bool]) -> Bool {
   gaps > 10 and 100 * gaps > follows_gap.size - 1
 }
 
-fn stamped(times: [F64], unit: TimeUnit, take columns: List<Column>) -> Recording {
-  claim if succeeds {
-    times.size >= 2
-      and timing.marks_the_gaps(result.follows_gap, times, timing.usual_interval(times))
-      and not is_riddled(result.follows_gap)
-  }
+// Whether the gaps are those that the stamps show by their own usual step, and aren't too many.
+spec fn has_trusted_gaps(recording: Recording, stamps: Stamps) -> Bool {
+  stamps.times.size >= 2
+    and timing.marks_the_gaps(recording.follows_gap, stamps, stamps.usual_step().milliseconds)
+    and not is_riddled(recording.follows_gap)
+}
+
+fn stamped(stamps: Stamps, unit: TimeUnit, take columns: List<Column>) -> Recording {
+  claim if succeeds { has_trusted_gaps(result, stamps) }
 
   // Stamps that give a usable step are refused for no other reason.
-  claim if fails and times.size >= 2 {
-    timing.usual_interval(times) * unit.seconds < 1e-100
-      or is_riddled(timing.find_gaps(times, timing.usual_interval(times)))
+  claim if fails and stamps.times.size >= 2 {
+    stamps.usual_step().as_read * unit.seconds < 1e-100
+      or is_riddled(stamps.find_gaps(stamps.usual_step().milliseconds))
   }
 
-  if times.size < 2 {
+  if stamps.times.size < 2 {
     fail Invalid { reason: "one row isn't enough to find the sample rate" }
   }
 
-  step = timing.usual_interval(times)
-  interval = step * unit.seconds
+  step = stamps.usual_step()
+  interval = step.as_read * unit.seconds
   if interval < smallest_interval { fail Invalid { reason: "the time steps are too small" } }
 
   // With so many, the usual step may itself be a gap, or the pace of a burst.
-  follows_gap = timing.find_gaps(times, step)
-  (gaps, steps) = (follows_gap.count(is_gap => is_gap), times.size - 1)
+  follows_gap = stamps.find_gaps(step.milliseconds)
+  (gaps, steps) = (follows_gap.count(is_gap => is_gap), stamps.times.size - 1)
   if gaps > 10 and gaps > steps / 100 {
     fail Invalid {
       reason: "the time stamps show {gaps} gaps in {steps} steps, too many to trust them, so give --rate",
@@ -360,7 +360,7 @@ fn names_a_time(name: Str) -> Bool {
 // As in `t（ms）`. It needs a unit of time, since `t（°C）` is a sensor.
 fn is_t_with_wide_unit(name: Str) -> Bool {
   ["t", unit] = words_of(name) else return false
-  name.starts_with("t") and name[1] > 127 and unit_spelled(unit) is not none
+  name.starts_with("t") and name.get(1) is some(128..=255) and unit_spelled(unit) is not none
 }
 
 // As in `time_ms`, `TimeUS` or `timestamp [nanoseconds]`.

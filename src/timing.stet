@@ -5,35 +5,86 @@ import math
 // room for a logger's jitter and for rounded time stamps.
 const jitter = 0.4
 
-// A step that's too short is a gap too, since the rows around it aren't evenly spaced.
-fn is_gap(step: F64, interval: F64) -> Bool { not (step - interval).abs() <= jitter * interval }
+// A float can't hold 0.112, and is only good to a quarter of a microsecond for a Unix time. So if
+// the stamps are whole milliseconds apart, each step is rounded back to that, and is then the very
+// same number in any unit. Other steps get the benefit of the doubt.
+pub type Stamps {
+  pub readonly times: [F64],
+  milliseconds: F64,  // How many there are in the unit of `times`.
+  are_whole: Bool,
+}
+
+pub fn Stamps.new(times: [F64], milliseconds: F64) -> Stamps {
+  are_whole = times.all(time => {
+    elapsed = (time - times[0]) * milliseconds
+    (elapsed - elapsed.round_half_even()).abs() <= rounding(times[0], time) * milliseconds < 0.1
+  })
+
+  Stamps { times, milliseconds, are_whole }
+}
+
+// The most that floats can add to the time between two stamps, or take from it.
+fn rounding(earlier: F64, later: F64) -> F64 {
+  largest = max(earlier.abs(), later.abs())
+  F64.from_bits(largest.bits() + 1) - largest + 4.0 * F64.epsilon() * (later - earlier)
+}
+
+fn Stamps.in_milliseconds(self, step: F64) -> F64 {
+  if @are_whole { (step * @milliseconds).round_half_even() } else { step * @milliseconds }
+}
+
+// How many milliseconds a step between these rows may seem past an edge that it's exactly on. The
+// step has its rounding, and the edge up to 1.6 times as much. The rest is for the arithmetic.
+fn Stamps.doubt(self, first: Int, last: Int, usual: F64) -> F64 {
+  1e-9 * usual
+    + if @are_whole { 0.0 } else { 2.6 * rounding(@times[first], @times[last]) * @milliseconds }
+}
+
+// The rate comes from the step `as_read`, in the stamps' unit, and the gaps from `milliseconds`.
+pub data UsualStep { as_read: F64, milliseconds: F64 }
 
 // The mean of the ordinary steps. The median alone is wrong for rounded time stamps: at 400 Hz,
 // with whole milliseconds, it's 2 or 3 and never 2.5.
-pub fn usual_interval(times: [F64]) -> F64 {
-  require times.size >= 2
+pub fn Stamps.usual_step(self) -> UsualStep {
+  require @times.size >= 2
 
-  var steps = List.filled_by(times.size - 1, i => times[i + 1] - times[i])
+  var steps = List.filled_by(@times.size - 1, i => @times[i + 1] - @times[i])
   steps.sort_by(step => step)
-  median = steps[(steps.size - 1) / 2]
+  median = @in_milliseconds(steps[(steps.size - 1) / 2])
 
-  // This stops short of a factor of 2, which is a dropped row.
-  steps.retain(step => median / 1.6 <= step <= median * 1.6)
-  math.sum(steps) / F64(steps.size)
+  // This stops short of a factor of 2, which is a dropped row, however large the stamps are.
+  doubt = min(@doubt(0, steps.size, median), 0.1 * median)
+  steps.retain(step => median / 1.6 - doubt <= @in_milliseconds(step) <= median * 1.6 + doubt)
+  as_read = math.sum(steps) / F64(steps.size)
+  for edit step in steps { step = @in_milliseconds(step) }
+  UsualStep { as_read, milliseconds: math.sum(steps) / F64(steps.size) }
 }
 
-// Whether the rows that are marked are just those that come more than 40% of `interval` early or
-// late.
-pub spec fn marks_the_gaps(follows_gap: [Bool], times: [F64], interval: F64) -> Bool {
-  follows_gap.size == times.size and every row in 0..times.size {
-    follows_gap[row]
-      == (row > 0 and not (times[row] - times[row - 1] - interval).abs() <= 0.4 * interval)
+// Whether the rows that are marked are just those that come more than 40% of `usual` early or late,
+// by more than rounding can explain. Nothing explains more than 50%.
+pub spec fn marks_the_gaps(follows_gap: [Bool], stamps: Stamps, usual: F64) -> Bool {
+  follows_gap.size == stamps.times.size and every row in 0..stamps.times.size {
+    if row == 0 {
+      not follows_gap[row]
+    } else {
+      off = (stamps.in_milliseconds(stamps.times[row] - stamps.times[row - 1]) - usual).abs()
+      follows_gap[row]
+        == not (off <= 0.4 * usual
+          or (off <= 0.5 * usual and off <= 0.4 * usual + stamps.doubt(row - 1, row, usual)))
+    }
   }
 }
 
-// Says of each row whether a gap comes just before it.
-pub fn find_gaps(times: [F64], interval: F64) -> List<Bool> {
-  claim marks_the_gaps(result, times, interval)
+// Says of each row whether a gap comes just before it. `usual` is in milliseconds.
+pub fn Stamps.find_gaps(self, usual: F64) -> List<Bool> {
+  claim marks_the_gaps(result, self, usual)
 
-  List.filled_by(times.size, row => row > 0 and is_gap(times[row] - times[row - 1], interval))
+  List.filled_by(@times.size, row => row > 0 and @is_gap(row, usual))
+}
+
+// A step that's too short is a gap too, since the rows around it aren't evenly spaced.
+fn Stamps.is_gap(self, row: Int, usual: F64) -> Bool {
+  off = (@in_milliseconds(@times[row] - @times[row - 1]) - usual).abs()
+  if off <= jitter * usual { return false }
+  not (off <= 0.5 * usual and off <= jitter * usual + @doubt(row - 1, row, usual))
 }

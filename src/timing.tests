@@ -1,6 +1,14 @@
+// All of these times are in seconds.
+fn usual_interval(times: [F64]) -> F64 { Stamps(times, 1e3).usual_step().as_read }
+
+fn find_gaps(times: [F64], interval: F64) -> List<Bool> {
+  Stamps(times, 1e3).find_gaps(1e3 * interval)
+}
+
 fn gap_rows(times: [F64]) -> List<Int> {
+  stamps = Stamps(times, 1e3)
   var rows = List<Int>()
-  for row, follows_gap in find_gaps(times, usual_interval(times)) {
+  for row, follows_gap in stamps.find_gaps(stamps.usual_step().milliseconds) {
     if follows_gap { rows.push(row) }
   }
 

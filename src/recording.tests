@@ -407,3 +407,13 @@ test "with time stamps a blank line isn't a row, and blank lines alone are no re
   expect shown(parse("t,x\n\n\n5,\n6,1\n7,2", skipping(":2", 1.0))) == ["x [NaN, NaN, 2]"]
   expect refusal("x\n\n\n", skipping(":2", 1.0)) == "there are no rows of readings"
 }
+
+test "a row that's a hundredth of a step early is on a range's end, even with Unix times" {
+  rows = List.filled_by(
+    101,
+    row => "{1_800_000_000_200 + 100 * row - if row == 50 { 1 } else { 0 }}e-3,1",
+  )
+  text = "time,z\n{rows.join("\n")}"
+  expect parse(text, skipping("5:6")).columns[0].skipped == 10
+  expect parse(text, skipping(":5")).columns[0].skipped == 50
+}

@@ -417,3 +417,19 @@ test "a row that's a hundredth of a step early is on a range's end, even with Un
   expect parse(text, skipping("5:6")).columns[0].skipped == 10
   expect parse(text, skipping(":5")).columns[0].skipped == 50
 }
+
+test "it is in any unit and from any start, and a row that's any earlier isn't" (
+  late: u16,
+  row: Step,
+) {
+  for ticks in Ticks.all {
+    for start in starts {
+      for (early, skipped) in [(0, row), (1, row), (2, row + 1)] {
+        var steps = List.filled(10, 100)
+        (steps[row - 1], steps[row]) = (100 - early, 100 + early)
+        layout = skipping(":{F64(100 * row) * ticks.seconds()}")
+        expect parse(ticks.file(start, late, steps), layout).columns[0].skipped == skipped
+      }
+    }
+  }
+}

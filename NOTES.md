@@ -60,7 +60,8 @@ None.
 - Without time stamps, each row comes one over `--rate` after the one before. Every blank line after
   the header is a row there, even one before the first reading.
 - A row within a hundredth of the usual step of FROM or TO counts as on it. That's stretched by a
-  millionth, so that rounding doesn't lose a row that's exactly so far off. One that's on both is kept.
+  millionth, and by up to a microsecond for large stamps, so that rounding doesn't lose a row that's
+  exactly so far off. One that's on both is kept.
 - A skipped reading is treated as a missing one. So no average spans it, and a skip between readings
   that remain counts as one gap, with any gaps that it covers or touches. A range with no row is no gap.
 - With `--skip`, a sensor's heading counts the readings that remain, and ends with how many were

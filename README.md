@@ -201,7 +201,7 @@ These rules are proved. Where a proof covers only part of a rule, the last colum
 |-|-|-|
 | Gaps | A time step is a gap exactly when it's more than 40% off the usual one, by more than is allowed for rounding. One that's more than 50% off always is. Without time stamps, no step is. | Working out each step, the usual one and the allowance. So that includes getting the same gaps in any unit. |
 | Poor stamps | Without `--rate`, stamps with too many gaps are refused. With it, any number of gaps is allowed, and your rate is used. | That nothing is saved after a refusal. |
-| Skipping | Just the readings in your ranges are taken out, but for rounding (see below). Their values leave no trace, and each is counted as skipped. The rate and the stamps' gaps stay the same. With no range, nothing changes. | Which line is a file's first row. |
+| Skipping | Just the readings in your ranges are taken out, with up to a microsecond allowed for rounding. Their values leave no trace, and each is counted as skipped. The rate and the stamps' gaps stay the same. With no range, nothing changes. | Which line is a file's first row, and that the allowance is enough. |
 | Pairs | A point counts every pair that spans no gap, and no other. Its count of disjoint pairs is the most that could be chosen from those. | |
 | Deviations | A point's deviation comes from just those pairs, each used once. No reading across a gap affects a pair. | That what's worked out for a pair is the difference of its two averages. |
 | Points | An averaging length that's tried gets a point exactly when it has enough disjoint pairs. | Which lengths are tried. |
@@ -217,8 +217,6 @@ answers. So is the rule that the list, the report and the plot agree, and that l
 their numbers.
 
 The proofs don't rule these out:
-- **Rounding can put a time on the wrong side of an edge.** With Unix times, a row that's exactly a
-  hundredth of a step from FROM or TO can be wrongly kept or skipped. REVIEWS.md has the bug.
 - **A bad sensor can pass.** What's proved is that a verdict follows the curve, and not that the curve
   shows the sensor's true noise. See "Where a verdict can mislead".
 - **A recording can be replaced at the last moment.** That takes a name that already held a file or a

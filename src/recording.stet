@@ -82,11 +82,12 @@ pub fn Reader.finish(take self) -> Recording {
 
 spec fn present(readings: [F64]) -> Int { readings.count(reading => not reading.is_nan()) }
 
-// How long after the first row this one comes.
+// How long after the first row this one comes, with up to a microsecond added for rounding.
 spec fn seconds_at(row: Int, timebase: Timebase, times: [F64]) -> F64 {
   match timebase {
     :stamps(_, unit, _) => if 0 <= row < times.size {
       (times[row] - times[0]) * unit.seconds
+        + min(timing.rounding(times[0], times[row]) * unit.seconds, 1e-6)
     } else {
       F64.nan()
     }
@@ -129,8 +130,12 @@ fn after_skips(
 
   if ranges.is_empty() { return recording }
 
+  // A row that's on a range's end mustn't seem to come before it.
   seconds = match timebase {
-    :stamps(_, unit, _) => times.map(time => (time - times[0]) * unit.seconds)
+    :stamps(_, unit, _) => times.map(time => {
+      doubt = min(timing.rounding(times[0], time) * unit.seconds, 1e-6)
+      (time - times[0]) * unit.seconds + doubt
+    })
     :steady(rate) => List.filled_by(recording.follows_gap.size, row => F64(row) / rate)
   }
 

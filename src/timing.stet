@@ -24,7 +24,7 @@ pub fn Stamps.new(times: [F64], milliseconds: F64) -> Stamps {
 }
 
 // The most that floats can add to the time between two stamps, or take from it.
-fn rounding(earlier: F64, later: F64) -> F64 {
+pub fn rounding(earlier: F64, later: F64) -> F64 {
   largest = max(earlier.abs(), later.abs())
   F64.from_bits(largest.bits() + 1) - largest + 4.0 * F64.epsilon() * (later - earlier)
 }

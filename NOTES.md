@@ -84,8 +84,9 @@ None.
 - A ceiling gets no guide, and never looks like a figure. It's rounded to the nearest, as a figure is.
 - Each limit gives each sensor the first verdict that applies, by unrounded numbers: `fail` if the
   report says that its readings never change, `fail` if the bottom of the figure's scatter is above
-  the limit, `unsure` if it has too many readings in streaks, `pass` if the top of that scatter or the
-  ceiling is at or under the limit, and else `unsure`. So a stuck sensor with no points is `unsure`.
+  the limit, `unsure` if it has too many readings in streaks, `pass` if the top of that scatter or
+  the ceiling is at or under the limit, and else `unsure`. So a stuck sensor with no points is
+  `unsure`.
 - Readings are equal if they're the same number, as `0`, `-0` and `0.0` are. A sensor that has no
   points, or never changes, is warned of for its streaks too. `points` gives no such warning.
 - The exit code is 3 if any verdict is `fail`, else 4 if any is `unsure`, and the whole output is

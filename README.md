@@ -168,9 +168,9 @@ Stamps can't always be judged, so check the rate and the number of gaps that are
 | Bias instability | 0 | 10 | divided by 0.664, in °/h |
 | Random walk (of the rate) | +½ | 5 | at 3 s, in °/h/√h |
 
-"Not seen" means that the curve has no such stretch, and not that the sensor has no such noise. A
-figure's ± only covers scatter. Where another kind of noise overlaps its stretch, it reads high: the
-first unit above gets 5.68 °/h for a true 5.
+"Not seen" means that the curve has no such stretch, or that a random walk's may be a cycle (see
+below), and not that the sensor has no such noise. A figure's ± only covers scatter. Where another
+kind of noise overlaps its stretch, it reads high: the first unit above gets 5.68 °/h for a true 5.
 
 A kind of noise that's not seen gets a *ceiling*, as in `(at most 25.7 °/h)`. That's the lowest value
 read from a line of its slope through the top of one point's band. It isn't a figure, and the true

@@ -151,6 +151,7 @@ spec fn is_ruled_out(figure: Figure, points: [Point]) -> Bool {
   }
 }
 
+// Whether the earliest rising stretch from `start` on gives such a figure.
 spec fn has_false_walk(points: [Point], start: Size) -> Bool {
   find_stretch(points, start, :walk) is some(stretch)
     and is_ruled_out(read_figure(points[stretch.first..stretch.last + 1], stretch, :walk), points)

@@ -1549,3 +1549,128 @@ test "steps of 7 and 3 ms at 200 Hz are no gaps, in milliseconds, seconds or Uni
       == "a: 5 readings at 200 Hz, 0 gaps"
   })
 }
+
+test "blank lines after a spreadsheet's header count toward a skip's seconds" with scenarios {
+  readings = "800 500 13 14 1 -8 -11 0 -10 -14 2 NA 23 -7 4 1 8 -14 -4 -8"
+  with_tool(() => {
+    write_file("a.csv", csv_file("\u{feff}z\n\n", readings).replace("\n", "\r\n"))
+    expect run_command("points a.csv --rate 2 --skip :2 --unit deg/h")
+      == listed("a,0.5,1,9.003703,6.35019,15.44724,15,8")
+  })
+}
+
+test "with Unix times, a row that's 1 ms early at 10 Hz is on either end of a skip" with scenarios {
+  readings = readings_in("""
+    1 13 -9 10 -3 -3 19 2 0 7 11 0 900 -700 400 -4 -13 -15 -16 -2 -2 -3 1 -13 -1 2 8 -8 -4 -20
+    """)
+  rows = List.filled_by(readings.size, row => {
+    stamp = 200 + 100 * row - if row is 12 | 15 { 1 } else { 0 }
+    "{1_800_000_000 + stamp / 1000}.{(stamp % 1000).zero_pad(3)},{readings[row]}"
+  })
+
+  with_tool(() => {
+    write_file("a.csv", csv_file("time,z", rows.join(" ")))
+    expect run_command("points a.csv --rate 10 --skip 1.2:1.5 --unit deg/h") == listed("""
+      a,0.1,1,8.164558,6.141123,12.18255,25,13
+      a,0.2,2,5.399515,3.814699,9.226244,21,6
+      """)
+  })
+}
+
+test "whole milliseconds at 400 Hz give that rate and show one lost row, in either unit"
+    with scenarios {
+  rows = """
+    0,0 2,5 5,-5 7,4 10,9 12,4 15,16 17,-9 20,1 22,-7 25,-8 27,-2 30,2 35,304 37,305 40,322 42,309
+    45,284 47,302 50,294 52,295 55,313 57,298 60,280 62,303 65,297
+    """
+  in_seconds =
+    rows.words().map(row => "7.{row.cut(',').0.pad_start(3, '0')},{row.cut(',').1 else ""}")
+  with_tool(() => {
+    write_file("ms.csv", csv_file("time_ms,z", rows))
+    write_file("sec.csv", csv_file("time,z", in_seconds.join(" ")))
+    expect run_command("points ms.csv sec.csv --unit deg/h") == listed("""
+      ms,0.0025,1,9.301658,6.962859,14.01241,24,12
+      ms,0.005,2,7.162402,5.028471,12.42403,20,6
+      sec,0.0025,1,9.301658,6.962859,14.01241,24,12
+      sec,0.005,2,7.162402,5.028471,12.42403,20,6
+      """)
+  })
+}
+
+test "each file's header gives its own time column and its own units" with scenarios {
+  with_tool(() => {
+    write_file(
+      "a.csv",
+      csv_file(
+        "t（°C）,t（ms）,z（rad/s）",
+        """
+          -12,0,5 -11,20,-18 7,40,-8 -23,60,1 -1,80,15 -23,100,0 11,1000,-17 2,1020,3 14,1040,-12
+          -5,1060,12 4,1080,-3 -3,1100,18
+          """,
+      ),
+    )
+    write_file(
+      "b.csv",
+      csv_file(
+        "µrad,TimeUS",
+        """
+          5,0 -18,20000 -8,40000 1,60000 15,80000 0,100000 -17,1000000 3,1020000 -12,1040000 12,1060000
+          -3,1080000 18,1100000
+          """,
+      ),
+    )
+    write_file(
+      "c.csv",
+      csv_file(
+        "milli_seconds,z °/h",
+        """
+          0,-12 20,-11 40,7 60,-23 80,-1 100,-23 1000,11 1020,2 1040,14 1060,-5 1080,4 1100,-3
+          """,
+      ),
+    )
+    expect run_command("points a.csv b.csv c.csv") == listed("""
+      a t（°C）,0.02,1,43416.96,28923.44,86456.54,10,6
+      a z（rad/s）,0.02,1,2525375,1682351,5028801,10,6
+      b,0.02,1,44076.12,29362.56,87769.13,10,6
+      c,0.02,1,12.06027,8.03429,24.01571,10,6
+      """)
+  })
+}
+
+const twelve_rows = "0,-12 1,-11 2,7 3,-23 4,-1 5,-23 6,11 7,2 8,14 9,-5 10,4 11,-3"
+
+test "a time column with two units in its name is refused" with scenarios {
+  with_tool(() => {
+    write_file("a.csv", csv_file("time_min (s),z", twelve_rows))
+    expect run_command("points a.csv")
+      == refused("a.csv: the unit of time_min (s) isn't clear, so give --time-unit")
+  })
+}
+
+test "a report has a section for each chosen column, whether it's filtered or never changes"
+    with scenarios {
+  readings = readings_in(samples.late_white)
+  rows = List.filled_by(readings.size, row => "ok,7,{500 * row},{readings[row]}")
+  with_tool(() => {
+    write_file("a.csv", csv_file("note,dead,tick,filtered", rows.join(" ")))
+    expect run_command(
+      "report a.csv --time tick --time-unit ms -c filtered -c dead --unit deg/h --max-bias 25"
+    ) == CommandResult { exit_code: 3, stdout: samples.late_white_report }
+  })
+}
+
+test "a report on two sensors is replaced, but not if it's cut short after a table" with scenarios {
+  whole = samples.late_white_report
+  cut = whole.cut_text("\nwhite noise       not seen\n").0
+  with_tool(() => {
+    write_file("a.csv", csv_file("time,z", twelve_rows))
+    write_file("old.txt", whole)
+    expect run_command("points a.csv -o old.txt") == CommandResult {}
+    expect read_file("old.txt") == run_command("points a.csv").stdout
+
+    write_file("old.txt", cut)
+    expect run_command("points a.csv -o old.txt")
+      == refused("old.txt may be a recording, so it won't be overwritten")
+    expect read_file("old.txt") == cut
+  })
+}

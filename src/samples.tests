@@ -157,3 +157,79 @@ pub const weak_cycle = """
   -10 -4 -4 15 -26 -13 -11 -25 -20 -25 -30 -32 -18 -10 -21 -28 -8 -28 -23 -35 -31 -40 -33 -29 -20
   -15 -18 -26 -3 -8 -17 -7
   """
+
+// Readings at 2 Hz, in deg/h. A filter delays their white noise until 4 s.
+pub const late_white = """
+  -13 -65 -3 20 24 12 21 -24 -4 64 47 51 18 -26 -31 -45 -51 -38 -30 8 36 45 42 16 0 -2 -3 -14 4 45
+  15 14 -12 -34 -44 -29 -7 13 16 34 44 24 27 35 60 86 112 78 80 52 8 2 -10 -26 -48 -45 -58 -91 -84
+  -73 -85 -90 -77 -57 -12 20 17 -17 -25 -52 -38 -41 -11 -37 -21 0 -6 36 31 15 5 -20 -8 -18 2 20 -6
+  -5 -15 -17 -14 -3 30 28 17 25 19 11 27 55 10 -11 -1 -16 -12 -53 -36 -50 -40 -34 -13 27 -3 -21 -27
+  -18 -18 1 -3 -19 -17 -43 -65 -32 1 -5 41 60 36 73 38 24 21 5 13 -3 3 -57 -46 -51 -10 -3 -8 16 48
+  62 20 15 31 9 35 38 58 66 25 2 -10 -20 -28 -10 0 15 24 68 97 75 51 28 -6 21 29 20 79 70 72 68 70
+  41 40 58 18 -27 -26 10 36 89 132 76 53 46 44 7 17 -14 -6 0 -1 -21 -49 -24 -1 9 4 2 -13 7 19 23 22
+  -22 -55 -48 -10 -12 3 33 1 -6 -23 3 45 53 73 34 52 -15 -54 -49 -36 -42 -44 -2 76 92 100 64 23 -9
+  -26 -21 -24 -5 -30 -7 6 0 22 48 72 48 -20 -38 -32 -21 -46 -42 -3 34 -1 -40 -45 -27 -13 12 -2 27
+  17 82 103 127 104 129 107 106 81 94 43 -7 -30 -20 -33 16 9 5 29 42 54 10 -1 -13 -32 -21 -7 58 74
+  41 40 28 32 1 -75 -44 -15 -41 -57 -77 -46 -62 -70 -28 -25 -10 43 74 37 34 41 59 80 41 3 -34 -32
+  -23 12 38 68 6 -16 -57 -50 -27 -12 -25 -54 -90 -36 3 -2 25 -14 2 -15 -66 -74 -101 -75 -78 -90 -77
+  -49 -26 -22 9 50 63 42 54 85 45 -3 -4 3 6 -3 -6 -10 -21 -12 35 63 87 100 81 39 26 -6 30 35 44 12
+  11 -20 -9 -21 -27 -54 -50 -29 -34 -12 13 25 -4 -30 -4 21 32 53 33
+  """
+
+// The report on those readings and on a sensor that always reads 7, with `--max-bias 25`.
+pub const late_white_report = """
+  filtered: 400 readings at 2 Hz, 0 gaps
+
+  τ (s)  deviation (°/h)  95% from     to  pairs  disjoint
+    0.5            18.16     16.74  19.85    399       200
+      1            24.23     21.99  26.98    397       100
+    1.5            28.24     25.11  32.28    395        66
+      2            30.24     26.43  35.36    393        50
+    2.5            31.03     26.72  37.02    391        40
+      3            31.04     26.37  37.73    389        33
+      4            29.61     24.58  37.25    385        25
+      5            27.53     22.40  35.73    381        20
+      6            25.52     20.39  34.11    377        16
+      8            22.79     17.65  32.17    369        12
+     10            21.40     16.14  31.79    361        10
+   12.5            19.46     14.24  30.71    351         8
+     16            16.84     11.89  28.84    337         6
+     20            15.08     10.26  28.29    321         5
+
+  white noise       1.07 °/√h  (scatter 0.824 to 1.56)  from τ = 4 to 20 s
+  bias instability  not seen   (at most 42.6 °/h)
+  random walk       not seen   (at most 657 °/h/√h)
+
+  Averaging helps up to about 20 s, where the deviation is 15.1 °/h.
+  The curve doesn't turn up within this recording.
+
+  unsure: bias instability, limit 25 °/h
+
+  dead: 400 readings at 2 Hz, 0 gaps
+  It may be stuck or too coarse: 400 readings are in streaks.
+
+  τ (s)  deviation (°/h)  95% from  to  pairs  disjoint
+    0.5                0         0   0    399       200
+      1                0         0   0    397       100
+    1.5                0         0   0    395        66
+      2                0         0   0    393        50
+    2.5                0         0   0    391        40
+      3                0         0   0    389        33
+      4                0         0   0    385        25
+      5                0         0   0    381        20
+      6                0         0   0    377        16
+      8                0         0   0    369        12
+     10                0         0   0    361        10
+   12.5                0         0   0    351         8
+     16                0         0   0    337         6
+     20                0         0   0    321         5
+
+  white noise       not seen
+  bias instability  not seen
+  random walk       not seen
+
+  The readings never change.
+
+  fail: bias instability, limit 25 °/h
+
+  """

@@ -1,6 +1,7 @@
 // Checks what the commands print against each other, and against a plain model of ceilings and
 // verdicts. It shares no code with the program.
 import server/scenarios { run_command }
+import ./listing { Row, rows_of }
 import ./picture { Picture }
 
 table Textbook | title: Str         | unit: Str {
@@ -16,24 +17,6 @@ fn Textbook.through(self, height: F64, tau: F64) -> F64 {
     :bias => height / 0.664
     :walk => height * (3.0 * 3600.0 / tau).sqrt()
   }
-}
-
-// One row of what `figures` or `points` prints.
-data Row { cells: Map<Text, Text> }
-
-fn Row.get(self, heading: Str) -> Text { @cells.get(heading) else panic("there's no {heading}") }
-
-fn Row.number(self, heading: Str) -> F64? { @get(heading).to_float() }
-
-fn Row.known(self, heading: Str) -> F64 { @number(heading) else panic("{heading} is empty") }
-
-fn rows_of(list: Str) -> List<Row> {
-  lines = list.lines().map(line => line.split(',').map(cell => Text(cell)))
-  lines[1..].map(line => {
-    var row = Row { cells: Map() }
-    for i, heading in lines[0] { row.cells[heading] = line[i] }
-    row
-  })
 }
 
 // Checks a row of `figures` against the sensor's row for white noise, and its points.

@@ -75,3 +75,6 @@ pub fn stepped() -> Sensor {
 
   Sensor { name: "stepped", interval: 0.1, readings: 200_000, gaps: 0, points }
 }
+
+// A CSV cell that holds this text, whatever is in it.
+pub fn quoted(name: Str) -> Text { "\"{name.replace("\"", "\"\"")}\"" }

@@ -3,6 +3,8 @@ import random
 import sim
 import server/scenarios { CommandResult, check_all_or_nothing, read_file, run_command, write_file }
 import ./agreement { expect_agreement }
+import ./helpers { quoted }
+import ./listing { rows_of }
 import ./picture { Picture }
 import ./samples
 
@@ -11,6 +13,10 @@ const paused = "time,z\n0,1\n1,3\n2,1\n3,3\n60,101\n61,103\n62,101\n63,103\n64,1
 const two_axes = "time,x,y\n0,0,0\n1,1,2\n"
 const damaged = "time,z\n0,1\n1,x\n"
 const in_degrees_an_hour = "--unit deg/h --min-pairs 1"
+
+// The commands that read recordings. All but the last take limits.
+const result_commands = ["figures", "report", "plot", "points"]
+const judging_commands = result_commands[..3]
 
 fn with_tool(scene: fn()) {
   scenarios.run(
@@ -23,11 +29,7 @@ fn with_tool(scene: fn()) {
 
 // One column of what `points` prints, without its heading.
 fn cells(arguments: Str, heading: Str) -> List<Text> {
-  rows = run_command("points {arguments}").stdout
-    .lines()
-    .map(line => line.split(',').map(cell => Text(cell)))
-  column = rows[0].find_where(cell => cell == heading) else panic("there's no such heading")
-  rows[1..].map(row => row[column])
+  rows_of(run_command("points {arguments}").stdout).map(row => row.get(heading))
 }
 
 fn refused(message: Str) -> CommandResult {
@@ -222,15 +224,28 @@ test "a recording is never overwritten" with scenarios {
   })
 }
 
-// One of each command that saves, short of its `--out`.
-const commands = [
-  "plot b.csv --min-pairs 1",
-  "report b.csv --min-pairs 1",
-  "report b.csv",
-  "points b.csv",
-  "figures b.csv",
-  "simulate --hours 0.001",
-]
+// Command lines for every kind of result. Without `--min-pairs` there's no point, and so no plot.
+fn result_lines() -> List<Text> {
+  result_commands.map(name => "{name} b.csv --min-pairs 1")
+    + result_commands.filter(name => name != "plot").map(name => "{name} b.csv")
+}
+
+fn saving_lines() -> List<Text> { result_lines() + ["simulate --hours 0.001"] }
+
+// Checks that `-o` refuses a file with these contents, even under the name of a plot.
+fn expect_kept(contents: [u8], command: Str = "simulate --hours 0") {
+  write_file("kept.svg", contents)
+  expect run_command("{command} -o kept.svg")
+    == refused("kept.svg may be a recording, so it won't be overwritten")
+  expect scenarios.read_file_bytes("kept.svg") is some(left) and left == contents
+}
+
+// Checks that `-o` replaces a file with these contents.
+fn expect_replaced(contents: Str, command: Str = "simulate --hours 0") {
+  write_file("out", contents)
+  expect (contents, run_command("{command} -o out")) == (contents, CommandResult {})
+  expect read_file("out") == run_command(command).stdout
+}
 
 test "a recording that isn't read isn't overwritten either" with scenarios {
   contents = each(
@@ -247,12 +262,7 @@ test "a recording that isn't read isn't overwritten either" with scenarios {
     "\n".repeat(10_000) + paused,
   )
   with_tool(() => {
-    write_file("kept.svg", contents)
-    for command in commands {
-      expect run_command("{command} -o kept.svg")
-        == refused("kept.svg may be a recording, so it won't be overwritten")
-      expect read_file("kept.svg") == contents
-    }
+    for command in saving_lines() { expect_kept(contents, command) }
   })
 }
 
@@ -273,13 +283,9 @@ test "a simulated recording is a recording too" with scenarios {
 
 test "an earlier result or an empty file is replaced" with scenarios {
   with_tool(() => {
-    earlier = commands[..5].map(command => run_command(command).stdout) + [""]
+    earlier = result_lines().map(command => run_command(command).stdout) + [""]
     for contents in earlier {
-      for command in commands {
-        write_file("out", contents)
-        expect run_command("{command} -o out") == CommandResult {}
-        expect read_file("out") == run_command(command).stdout
-      }
+      for command in saving_lines() { expect_replaced(contents, command) }
     }
   })
 }
@@ -300,10 +306,7 @@ test "a result is kept if there are readings below it, or if it's part of a draw
   with_tool(() => {
     write_file("a.csv", readings)
     contents = "{before}{run_command("{command} a.csv").stdout}{after}"
-    write_file("kept", contents)
-    expect run_command("{command} a.csv{options} -o kept")
-      == refused("kept may be a recording, so it won't be overwritten")
-    expect read_file("kept") == contents
+    expect_kept(contents, "{command} a.csv{options}")
   })
 }
 
@@ -422,6 +425,7 @@ test "a simulated recording can be read back" with scenarios {
     expect cells("made.csv", "pairs")[0] == "89"
     expect read_file("made.csv") == run_command(command).stdout
     expect read_file("made.csv") != run_command("{command} --seed 2").stdout
+    expect run_command("simulate --hours 0") == CommandResult { stdout: "time,rate\n" }
     expect run_command("simulate --hours 1e30") == refused("that's too many readings to count")
   })
 }
@@ -534,6 +538,8 @@ table Timebase    | heading: Str | step: F64 | options: Str {
   rate_and_stamps | "time_ms,"   | 250.0     | "--rate 4"
 }
 
+const exact_headings = ["sensor", "tau_s", "readings_per_average", "pairs", "disjoint_pairs"]
+
 // The rows that `points` should print for one sensor, and their deviations. `ticks` has an entry
 // for each quarter of a second, which is none if that reading was lost for whatever reason.
 fn expected_points(name: Str, ticks: [Int?], min_pairs: Int) -> List<(Text, F64)> {
@@ -626,13 +632,11 @@ fn expect_modeled_points(bursts: Bursts, timebase: Timebase, needs_two: Bool, ra
     }
 
     expect result.exit_code == 0
-    lines = result.stdout.lines()[1..]
-    expect lines.size == expected.size
+    rows = rows_of(result.stdout)
+    expect rows.size == expected.size
     for i, (counts, deviation) in expected {
-      printed = lines[i].split(',').list()
-      expect [0, 1, 2, 6, 7].map(cell => printed[cell]).join(" ") == counts
-      expect printed[3].to_float() is some(number)
-        and (number - deviation).abs() <= 1e-6 * deviation
+      expect exact_headings.map(heading => rows[i].get(heading)).join(" ") == counts
+      expect (rows[i].known("deviation_deg_h") - deviation).abs() <= 1e-6 * deviation
     }
 
     headings = run_command("report {arguments}").stdout.lines().filter(line => line.contains(" Hz"))
@@ -830,8 +834,6 @@ test "a report ends with its verdicts, in the order of the figures" with scenari
   })
 }
 
-const judging_commands = ["figures", "report", "plot"]
-
 fn expect_bad_option(command: Str, option: Str) {
   result = run_command("{command} -o out")
   expect (command, result.exit_code) == (command, 2)
@@ -985,7 +987,7 @@ test "damage is refused even where it's skipped" with scenarios {
 }
 
 test "a bad range is a bad option, even beside a good one" with scenarios {
-  command = each("plot", "report", "points", "figures")
+  command = each(result_commands)
   with_lot(() => {
     for range in ["5:5", "5:4", ":0", ":", "5", "1:2:3", "-1:5", "1:inf", "nan:", "1e999:"] {
       expect_bad_option("{command} a.csv --skip {range}", "--skip")
@@ -1119,8 +1121,6 @@ test "the value of a skipped reading changes nothing that any command prints" (
   })
 }
 
-const result_commands = ["figures", "report", "plot", "points"]
-
 // What the commands print for sensors with figures, ceilings, no change and no points. The longest
 // results are many times what a file's start could show.
 fn results_of_lot() -> List<Text> {
@@ -1132,19 +1132,6 @@ fn results_of_lot() -> List<Text> {
       ])
     )
     .map(command => run_command(command).stdout)
-}
-
-fn expect_kept(contents: [u8]) {
-  write_file("kept", contents)
-  expect run_command("simulate --hours 0 -o kept")
-    == refused("kept may be a recording, so it won't be overwritten")
-  expect scenarios.read_file_bytes("kept") is some(left) and left == contents
-}
-
-fn expect_replaced(contents: Str) {
-  write_file("out", contents)
-  expect (contents, run_command("simulate --hours 0 -o out")) == (contents, CommandResult {})
-  expect read_file("out") == "time,rate\n"
 }
 
 // Text on the line where a report begins can't be told from its first sensor's name.
@@ -1209,7 +1196,7 @@ test "every whole result is replaced" with scenarios {
 
 fn expect_results_replaced(name: Str, power: Int) {
   rows = List.filled_by(12, row => "{row}e{power},{row * row % 7}e{-power},1")
-  names = ["time{name}", "{name}", "{name}2"].map(text => "\"{text.replace("\"", "\"\"")}\"")
+  names = ["time{name}", "{name}", "{name}2"].map(text => quoted(text))
   write_file("a.csv", csv_file(names.join(","), rows.join(" ")))
   for command in result_commands {
     result = run_command("{command} a.csv --min-pairs 1 --time-unit s")
@@ -1263,7 +1250,7 @@ fn stuck_from(readings: [Text], from: Size, size: Size) -> List<Text> {
   List.filled_by(size, row => if row < from { readings[row] } else { "3" })
 }
 
-fn may_be_stuck(name: Str, count: Str) -> Text {
+fn streak_line(name: Str, count: Str) -> Text {
   "allan: {name} may be stuck or too coarse: {count} readings are in streaks\n"
 }
 
@@ -1298,7 +1285,7 @@ test "100 equal readings turn each pass into unsure, even across gaps, and 99 do
           loud,bias,deg/h,,,,,,13.15417,,
           loud,walk,deg/h/sqrt(h),,,,,,189.7041,2000,unsure
           """),
-        stderr: ["n100", "broken", "loud"].map(name => may_be_stuck(name, "100")).join(""),
+        stderr: ["n100", "broken", "loud"].map(name => streak_line(name, "100")).join(""),
       }
   })
 }
@@ -1379,7 +1366,7 @@ test "a streak of 100 is too many in 9,999 readings, but not in 10,000" with sce
     result = run_command("figures d.csv --unit deg/h --max-white 0.1")
     expect result.stdout.lines()[1].ends_with(",pass")
       and result.stdout.lines()[4].ends_with(",unsure")
-    expect result.exit_code == 4 and result.stderr == may_be_stuck("over", "100")
+    expect result.exit_code == 4 and result.stderr == streak_line("over", "100")
   })
 }
 
@@ -1464,7 +1451,7 @@ test "a long streak is reported without limits, and with no change or no points"
     write_file("a.csv", csv_file("z", "7 ".repeat(1200)))
     arguments = "a.csv --rate 1{options}{limit}"
     (list, report) = (run_command("figures {arguments}"), run_command("report {arguments}"))
-    expect list.exit_code == code and list.stderr == may_be_stuck("a", "1,200")
+    expect list.exit_code == code and list.stderr == streak_line("a", "1,200")
     expect report.exit_code == code and report.stderr == ""
     expect report.stdout.lines()[1..3]
       == ["It may be stuck or too coarse: 1,200 readings are in streaks.", ""]
@@ -1664,13 +1651,7 @@ test "a report on two sensors is replaced, but not if it's cut short after a tab
   cut = whole.cut_text("\nwhite noise       not seen\n").0
   with_tool(() => {
     write_file("a.csv", csv_file("time,z", twelve_rows))
-    write_file("old.txt", whole)
-    expect run_command("points a.csv -o old.txt") == CommandResult {}
-    expect read_file("old.txt") == run_command("points a.csv").stdout
-
-    write_file("old.txt", cut)
-    expect run_command("points a.csv -o old.txt")
-      == refused("old.txt may be a recording, so it won't be overwritten")
-    expect read_file("old.txt") == cut
+    expect_replaced(whole, "points a.csv")
+    expect_kept(cut, "points a.csv")
   })
 }

@@ -1,5 +1,6 @@
 import random
 import unicode
+import ./helpers { quoted }
 
 fn parse(text: [u8], layout: Layout = Layout {}) -> Recording {
   var reader = Reader.new(layout)
@@ -81,8 +82,6 @@ fn separators() -> List<Char> {
       .filter(character => unicode.category(character).label[0] is 'Z' | 'P' | 'S')
     + ['\t', '\u{200b}', '\u{2060}', '\u{feff}']
 }
-
-fn quoted(name: Str) -> Text { "\"{name.replace("\"", "\"\"")}\"" }
 
 test "any space or punctuation sets a unit apart" {
   (unit, seconds) = each(("ms", 1e-3), ("µs", 1e-6), ("Min", 60.0))

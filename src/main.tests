@@ -216,7 +216,7 @@ test "--out saves what would be printed" with scenarios {
   })
 }
 
-test "a recording is never overwritten" with scenarios {
+test "a recording that the command reads isn't overwritten" with scenarios {
   with_tool(() => {
     expect run_command("points a.csv b.csv -o ./b.csv")
       == refused("./b.csv is a recording, so it won't be overwritten")
@@ -247,7 +247,7 @@ fn expect_replaced(contents: Str, command: Str = "simulate --hours 0") {
   expect read_file("out") == run_command(command).stdout
 }
 
-test "a recording that isn't read isn't overwritten either" with scenarios {
+test "a recording that the command doesn't read isn't overwritten" with scenarios {
   contents = each(
     paused,
     damaged,
@@ -273,7 +273,7 @@ test "forgetting the output's name costs no recording" with scenarios {
   })
 }
 
-test "a simulated recording is a recording too" with scenarios {
+test "a simulated recording isn't overwritten" with scenarios {
   with_tool(() => {
     expect run_command("simulate --hours 0.001 -o made.csv") == CommandResult {}
     expect run_command("simulate --hours 0.001 --seed 2 -o made.csv").exit_code == 1
@@ -386,7 +386,7 @@ test "a last line without an ending is left out whatever it holds" (junk: List<u
   with_tool(() => expect_left_out(paused, rest, rest.all(byte => byte.is_space())))
 }
 
-test "damage before a cut line is still refused" with scenarios {
+test "damage before a cut last line is refused" with scenarios {
   (row, reason) = each(("1,x", "the z cell isn't a number"), ("1,\"2", "a quote"))
   with_tool(() => {
     write_file("a.csv", "time,z\n0,1\n{row}\n2,\"")
@@ -656,7 +656,7 @@ test "each column's points match a model, from the file to what's printed" (
   expect_modeled_points(bursts, timebase, needs_two)
 }
 
-test "they match it with ranges skipped, and so do the counts in the report" (
+test "with ranges skipped, the points and the report's counts match a model" (
   bursts: Bursts,
   timebase: Timebase,
   ranges: Skips,
@@ -664,7 +664,7 @@ test "they match it with ranges skipped, and so do the counts in the report" (
   expect_modeled_points(bursts, timebase, false, ranges)
 }
 
-test "they match it with 10 or 11 lost rows too, which are seldom drawn" with scenarios {
+test "the points match a model with 10 or 11 lost rows, which are seldom drawn" with scenarios {
   rows = [1, 5, 2].map(reading => [Cell { reading: i8(reading), luck: 0 }; 2])
   burst = Burst { follows_lost_row: true, rows: [rows[0], rows[1], rows[2]] }
   expect_modeled_points(List.filled(each(11, 12), burst), each(Timebase.all), false)
@@ -791,7 +791,7 @@ test "a filter's low start passes no sensor, and unsure exits with 4" with scena
   })
 }
 
-test "a list with a fail in it is still saved, over an earlier one" with scenarios {
+test "a list with a fail in it is saved over an earlier list" with scenarios {
   with_lot(() => {
     expect run_command("figures a.csv -o lot.csv") == CommandResult {}
     expect run_command("figures a.csv --max-white 0.01 -o lot.csv")
@@ -856,7 +856,7 @@ test "a limit has to be a finite number above zero, and points takes none" with 
   })
 }
 
-test "a refusal still exits with 1, and gives no verdicts" with scenarios {
+test "with limits, a refusal exits with 1 and gives no verdicts" with scenarios {
   (command, limit) = (each(judging_commands), each("0.01", "0.2", "9"))
   with_lot(() => {
     for rest in ["bad.csv", "gone.csv", "-o b.csv", "-o no/folder"] {
@@ -888,7 +888,7 @@ test "the list, the report and the plot agree with each other, and with a model"
   })
 }
 
-test "they agree on sensors that are stuck, short or filtered too" with scenarios {
+test "the list, the report and the plot agree on stuck, short and filtered sensors" with scenarios {
   files = each("a.csv c.csv --unit deg/h", "b.csv --rate 1", "d.csv --rate 10", "d.csv --rate 1000")
   limits = each(
     "--max-white 0.2 --max-bias 12 --max-walk 400",
@@ -898,7 +898,8 @@ test "they agree on sensors that are stuck, short or filtered too" with scenario
 }
 
 // The square of one step underflows, but that of a longer average doesn't.
-test "they agree on a sensor that's called stuck, though it has a ceiling" with scenarios {
+test "the list, the report and the plot agree on a ceiling for readings that never change"
+    with scenarios {
   with_tool(() => {
     write_file("a.csv", csv_file("x", List.filled_by(400, row => "{row}e-163").join(" ")))
     expect_agreement("a.csv --rate 1 --unit deg/h", "--max-white 1 --max-bias 1 --max-walk 1")
@@ -915,7 +916,7 @@ test "a skipped warm-up is in no point, and seconds count from the first row" wi
   })
 }
 
-test "figures and verdicts come from the readings that remain" with scenarios {
+test "figures and verdicts come from the readings that remain after a skip" with scenarios {
   with_tool(() => {
     write_file("w.csv", csv_file("time,z (deg/h)", samples.long_warm_up))
     expect run_command("figures w.csv --max-white 0.27").exit_code == 4
@@ -931,7 +932,7 @@ test "figures and verdicts come from the readings that remain" with scenarios {
   })
 }
 
-test "each file has its own start and its own unit of time" with scenarios {
+test "a skip counts from each file's own start, in its own unit of time" with scenarios {
   in_seconds = """
     1000,400 1000.1,300 1000.2,200 1000.3,-18 1000.4,-17 1000.5,10 1000.6,-34 1000.7,-2 1000.8,-34
     1000.9,17 1001,3 1001.1,20 1001.2,-8 1001.3,6 1001.4,-4 1001.5,300 1001.6,-500
@@ -950,7 +951,8 @@ test "each file has its own start and its own unit of time" with scenarios {
   })
 }
 
-test "a sensor fails if what remains is stuck, and is unsure if nothing remains" with scenarios {
+test "after a skip, a sensor fails if what remains is stuck, and is unsure if nothing does"
+    with scenarios {
   stuck =
     "0,-14 1,3 2,19 3,23 4,18 5,1 6,7 7,7 8,7 9,7 10,7 11,7 12,7 13,7 14,7 15,7 16,7 17,7 18,7 19,7"
   brief = "0,-14 0.5,-7 1,-9 1.5,-5 2,11 2.5,-26 3,-5 3.5,-7 4,-13 4.5,-2 5,0 5.5,37"
@@ -986,7 +988,7 @@ test "damage is refused even where it's skipped" with scenarios {
   })
 }
 
-test "a bad range is a bad option, even beside a good one" with scenarios {
+test "a bad range to skip is a bad option, even beside a good one" with scenarios {
   command = each(result_commands)
   with_lot(() => {
     for range in ["5:5", "5:4", ":0", ":", "5", "1:2:3", "-1:5", "1:inf", "nan:", "1e999:"] {
@@ -1038,7 +1040,7 @@ test "a heading counts what remains and what's skipped, but not what's missing" 
   })
 }
 
-test "without stamps the rate gives the times, and a heading says even 0 skipped" with scenarios {
+test "without stamps a skip goes by the rate, and a heading says even 0 skipped" with scenarios {
   with_tool(() => {
     write_file("e.csv", csv_file("z", "-4 8 -3 -5 -14 -3 17 6 16 4 6 3 600 -400 300"))
     write_file("f.csv", csv_file("z", "6 38 16 17 10 6 10 0 -10 -13 -17 5"))
@@ -1087,7 +1089,7 @@ test "a skip in the middle is one gap, in the report and in the plot's table" wi
   })
 }
 
-test "a report on a sensor with nothing left can be saved, and replaced" with scenarios {
+test "a report on a sensor that's all skipped can be saved, and replaced" with scenarios {
   with_tool(() => {
     write_file("a.csv", csv_file("z", "1 ".repeat(3600)))
     for _ in 0..2 {
@@ -1155,7 +1157,7 @@ test "any bytes before or after any result keep it from being replaced" (
   })
 }
 
-test "so do notes and readings that look like a part of it" with scenarios {
+test "a result is kept beside notes or readings that look like a part of it" with scenarios {
   own = each(
     "pass: looks good to me",
     "unit 7: 2 readings at 1 Hz, 0 gaps\n\ntime,z\n0,1",
@@ -1173,7 +1175,8 @@ test "so do notes and readings that look like a part of it" with scenarios {
   })
 }
 
-test "so do another result, and a drawing that shares the plot's outer tags" with scenarios {
+test "two results in one file are kept, and so is a drawing within a plot's outer tags"
+    with scenarios {
   with_lot(() => {
     results = result_commands.map(name => run_command("{name} a.csv").stdout)
     for first in results {
@@ -1205,19 +1208,20 @@ fn expect_results_replaced(name: Str, power: Int) {
   }
 }
 
-test "it is whatever its sensors are called, and whatever the size of its numbers" (
+test "a result is replaced whatever its sensors' names and the size of its numbers" (
   name: Text,
   power: Level,
 ) with scenarios {
   with_tool(() => expect_results_replaced(name, 3 * power))
 }
 
-test "it is if a name is very long, or looks like a part of a result" with scenarios {
+test "a result is replaced if a name is very long, or looks like a part of a result"
+    with scenarios {
   name = each("", "=a\n\n\"b,@", "</svg>\n<svg ", "a: 1 reading at 1 Hz", "long".repeat(5000))
   with_tool(() => expect_results_replaced(name, 0))
 }
 
-test "so is a report from before there were ceilings" with scenarios {
+test "a report from before there were ceilings is replaced" with scenarios {
   with_tool(() => expect_replaced("""
     a: 9 readings at 1 Hz, 1 gap
 

@@ -103,7 +103,7 @@ test "a random walk is dropped if any later band allows under half the bottom of
   expect has_ceiling(rise_and_dip(dip, 23.999), :walk, 23.999)
 }
 
-test "no later stretch is tried for it, and an earlier dip doesn't count" {
+test "no later stretch replaces a random walk that's ruled out, and an earlier dip rules none out" {
   expect kinds(ideal(tau => tau.sqrt() * if tau <= 100.0 { 1.0 } else { 0.1 })).is_empty()
   expect kinds(ideal(tau => tau.sqrt() * if tau <= 2.0 { 0.1 } else { 1.0 })) == [:walk]
 }

@@ -47,7 +47,7 @@ test "a unit in the time's name isn't mistaken for seconds" {
   expect parse("{name},x\n0,1\n1,1").interval == seconds
 }
 
-test "a unit is understood however it's spelled, and wherever it is in the name" {
+test "a time's unit is understood however it's spelled, and wherever it is in the name" {
   (spellings, seconds) = each(
     ("s sec secs second seconds", 1.0),
     ("ms mS msec mSecs millis millisec milliseconds milli_seconds", 1e-3),
@@ -83,7 +83,7 @@ fn separators() -> List<Char> {
     + ['\t', '\u{200b}', '\u{2060}', '\u{feff}']
 }
 
-test "any space or punctuation sets a unit apart" {
+test "any space or punctuation sets a time's unit apart" {
   (unit, seconds) = each(("ms", 1e-3), ("µs", 1e-6), ("Min", 60.0))
   for mark in separators() {
     for name in ["Time{mark}{unit}{mark}", "{unit}{mark}time", "時間{mark}{unit} time"] {
@@ -94,7 +94,7 @@ test "any space or punctuation sets a unit apart" {
   }
 }
 
-test "a small t with only a unit is the time too, if what parts them isn't ASCII" {
+test "a small t with only a unit of time is the time, if what parts them isn't ASCII" {
   for mark in separators().filter(character => Int(character) > 127) {
     recording = parse("t{mark}°C,t{mark}ms{mark}\n7,0\n5,1\n6,60", Layout { rate: 1000.0 })
     expect recording.follows_gap == [false, false, true]
@@ -102,17 +102,17 @@ test "a small t with only a unit is the time too, if what parts them isn't ASCII
   }
 }
 
-test "a letter of any alphabet, or an accent, makes a unit part of another word" {
+test "a letter of any alphabet, or an accent, makes a time's unit part of another word" {
   name = each("time éms", "time hôte", "time hμ", "time min\u{303}o", "time e\u{301}h")
   expect parse("{name},x\n0,1\n1,1").interval == 1.0
 }
 
-test "a name without a unit means seconds" {
+test "a time column's name without a unit means seconds" {
   name = each("time", "timestamps", "bus_time", "timeStatus", "MEMS time", "admin_time", "time_n")
   expect parse("{name},x\n0,1\n1,1").interval == 1.0
 }
 
-test "a name with two units isn't guessed at" {
+test "a time column's name with two units isn't guessed at" {
   name = each("h1_time_ms", "s1_time_min", "time_min (s)", "US time [ms]", "time（h）（ms）")
   expect refusal("{name},x\n0,1\n1,1") == "the unit of {name} isn't clear, so give --time-unit"
   expect parse("{name},x\n0,1\n1,1", Layout { time_unit: :ms }).interval == 1e-3
@@ -285,7 +285,7 @@ test "stamps show the gaps that exact arithmetic does, in any unit and from any 
   }
 }
 
-test "they do on the very edges, which are seldom drawn" {
+test "stamps show the gaps that exact arithmetic does on the very edges, which are seldom drawn" {
   (ticks, steps) = (each(Ticks.all), each([5, 7, 3, 5, 5], [5, 8, 5, 7, 5], [8, 5, 8, 11, 4]))
   for late in 0..100 { expect_modeled_gaps(ticks, late, steps) }
 }
@@ -370,7 +370,7 @@ fn skipping(ranges: Str, rate: Rate? = none) -> Layout {
   Layout { rate, skips: skipped }
 }
 
-test "a range is in seconds from the first row, whatever the stamps count" {
+test "a range to skip is in seconds from the first row, whatever the stamps count" {
   (unit, seconds) =
     each(("s", 1.0), ("ms", 1e-3), ("us", 1e-6), ("ns", 1e-9), ("min", 60.0), ("h", 3600.0))
   (start, rate) = (each(0.0, -0.25, 1799447075.3), each(none, Rate.of(10.0)))
@@ -386,7 +386,7 @@ test "a stamp that's 1 ms early at 10 Hz is on a range's end" {
   expect readings.count(reading => reading.is_nan()) == tick
 }
 
-test "the rate and the gaps come from the whole file" {
+test "with a skip, the rate and the gaps come from the whole file" {
   text = "t,x\n0,1\n1,2\n2,3\n3,4\n4.25,5\n5.5,6\n9,7"
   (whole, rest) = (parse(text), parse(text, skipping(":3")))
   expect rest.interval == 1.1 and rest.follows_gap == whole.follows_gap
@@ -395,7 +395,7 @@ test "the rate and the gaps come from the whole file" {
   expect refusal("t,x\n{riddled.join("\n")}", skipping(":30")).contains("11 gaps in 39 steps")
 }
 
-test "without time stamps, blank lines count from the header on, as missing readings do" {
+test "without time stamps, a skip counts blank lines from the header on, as it does missing readings" {
   (above, missing) = (each("", "\n \n"), each("", " ", "NA"))
   recording = parse("{above}x\n{missing}\n{missing}\n1\n2\n{missing}\n3", skipping(":3 4:5", 1.0))
   expect shown(recording) == ["x [NaN, NaN, NaN, 2, NaN, 3]"]
@@ -417,7 +417,7 @@ test "a row that's a hundredth of a step early is on a range's end, even with Un
   expect parse(text, skipping(":5")).columns[0].skipped == 50
 }
 
-test "it is in any unit and from any start, and a row that's any earlier isn't" (
+test "in any unit and from any start, a row is on a range's end if it's at most 1% of a step early" (
   late: u16,
   row: Step,
 ) {

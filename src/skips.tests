@@ -12,12 +12,12 @@ test "a range needs one colon and a number" {
   expect Range.read(each("", "5", "1-5", ":", "::", "1:2:3", "1:2:", "::2", "1::")) is none
 }
 
-test "its numbers have to be finite, and can't be negative" {
+test "a range's numbers have to be finite, and can't be negative" {
   number = each("-1", "-0.5", "inf", "nan", "1e999", "x", "2s", "1,800", " ")
   expect Range.read(each("{number}:", ":{number}", "{number}:9e9", "0:{number}")) is none
 }
 
-test "it has to end after it starts" {
+test "a range has to end after it starts" {
   expect Range.read(each("5:5", "5:5.0", "5:4", ":0", "0:0")) is none
 }
 
@@ -43,7 +43,7 @@ test "ranges may overlap, come in any order or hold no row" {
   expect drawn(ranges, []) == ""
 }
 
-test "a row within a hundredth of a step of either end is on it" {
+test "a row within a hundredth of a step of either end of a range is on it" {
   (off, rows) = each(
     (-0.0101, "..xx."),
     (-0.01, ".xx.."),
@@ -56,7 +56,7 @@ test "a row within a hundredth of a step of either end is on it" {
   expect drawn("{11.0 * step}:{13.0 * step}", seconds, step) == rows
 }
 
-test "a row that's on both ends is kept" {
+test "a row that's on both ends of a range is kept" {
   expect drawn("1:1.005", [0.0, 1.0, 2.0]) == "..."
   expect drawn("1:1.02", [0.0, 1.0, 2.0]) == ".x."
 }

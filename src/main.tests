@@ -1,24 +1,23 @@
 // These tests run the real main on a simulated machine.
 import random
-import sim
-import server/scenarios { CommandResult, check_all_or_nothing, read_file, run_command, write_file }
+import server/scenarios { CommandResult, read_file, run_command, write_file }
 import ./agreement { expect_agreement }
-import ./helpers { quoted }
 import ./listing { rows_of }
 import ./picture { Picture }
 import ./samples
+import ./end_to_end/saving { expect_replaced }
 
 // Its readings alternate, and jump by 100 during a pause.
-const paused = "time,z\n0,1\n1,3\n2,1\n3,3\n60,101\n61,103\n62,101\n63,103\n64,101\n"
-const two_axes = "time,x,y\n0,0,0\n1,1,2\n"
-const damaged = "time,z\n0,1\n1,x\n"
+pub const paused = "time,z\n0,1\n1,3\n2,1\n3,3\n60,101\n61,103\n62,101\n63,103\n64,101\n"
+pub const two_axes = "time,x,y\n0,0,0\n1,1,2\n"
+pub const damaged = "time,z\n0,1\n1,x\n"
 const in_degrees_an_hour = "--unit deg/h --min-pairs 1"
 
 // The commands that read recordings. All but the last take limits.
-const result_commands = ["figures", "report", "plot", "points"]
-const judging_commands = result_commands[..3]
+pub const result_commands = ["figures", "report", "plot", "points"]
+pub const judging_commands = result_commands[..3]
 
-fn with_tool(scene: fn()) {
+pub fn with_tool(scene: fn()) {
   scenarios.run(
     main,
     autostart: false,
@@ -32,7 +31,7 @@ fn cells(arguments: Str, heading: Str) -> List<Text> {
   rows_of(run_command("points {arguments}").stdout).map(row => row.get(heading))
 }
 
-fn refused(message: Str) -> CommandResult {
+pub fn refused(message: Str) -> CommandResult {
   CommandResult { exit_code: 1, stderr: "allan: {message}\n" }
 }
 
@@ -63,7 +62,7 @@ fn listed(rows: Str) -> CommandResult {
 }
 
 // A header and then rows, which are written here with spaces between them.
-fn csv_file(header: Str, rows: Str) -> Text { "{header}\n{rows.words().list().join("\n")}\n" }
+pub fn csv_file(header: Str, rows: Str) -> Text { "{header}\n{rows.words().list().join("\n")}\n" }
 
 test "time stamps that show 11 gaps in 35 steps are refused, and 10 in 32 aren't" with scenarios {
   rows = """
@@ -206,129 +205,6 @@ test "a sensor is named by its file, its column or both" with scenarios {
     expect cells("b.csv --min-pairs 1", "sensor") == ["x", "y"]
     expect cells("b.csv --min-pairs 1 -c y", "sensor") == ["b"]
     expect cells("a.csv b.csv --min-pairs 1", "sensor") == ["a", "a", "b x", "b y"]
-  })
-}
-
-test "--out saves what would be printed" with scenarios {
-  with_tool(() => {
-    expect run_command("points b.csv --min-pairs 1 -o out.csv") == CommandResult {}
-    expect read_file("out.csv") == run_command("points b.csv --min-pairs 1").stdout
-  })
-}
-
-test "a recording that the command reads isn't overwritten" with scenarios {
-  with_tool(() => {
-    expect run_command("points a.csv b.csv -o ./b.csv")
-      == refused("./b.csv is a recording, so it won't be overwritten")
-    expect read_file("b.csv") == two_axes
-  })
-}
-
-// Command lines for every kind of result. Without `--min-pairs` there's no point, and so no plot.
-fn result_lines() -> List<Text> {
-  result_commands.map(name => "{name} b.csv --min-pairs 1")
-    + result_commands.filter(name => name != "plot").map(name => "{name} b.csv")
-}
-
-fn saving_lines() -> List<Text> { result_lines() + ["simulate --hours 0.001"] }
-
-// Checks that `-o` refuses a file with these contents, even under the name of a plot.
-fn expect_kept(contents: [u8], command: Str = "simulate --hours 0") {
-  write_file("kept.svg", contents)
-  expect run_command("{command} -o kept.svg")
-    == refused("kept.svg may be a recording, so it won't be overwritten")
-  expect scenarios.read_file_bytes("kept.svg") is some(left) and left == contents
-}
-
-// Checks that `-o` replaces a file with these contents.
-fn expect_replaced(contents: Str, command: Str = "simulate --hours 0") {
-  write_file("out", contents)
-  expect (contents, run_command("{command} -o out")) == (contents, CommandResult {})
-  expect read_file("out") == run_command(command).stdout
-}
-
-test "a recording that the command doesn't read isn't overwritten" with scenarios {
-  contents = each(
-    paused,
-    damaged,
-    "1.5\n2.5\n",
-    "time;z\n0;1,5\n",
-    "unit 7: 2 readings at 1 Hz, 0 gaps\n\ntime,z\n0,1\n1,3\n",
-    "sensor,tau_s\n1,2\n",
-    "sensor,noise,unit,value,low,high,from_s,to_s,at_most,limit,verdict,time\n1,2\n",
-    paused + "\nNo averaging time has enough pairs.\n",
-    "<svg xmlns='http://www.w3.org/2000/svg'><title>A chart recorder's trace</title></svg>\n",
-    "\u{1f}\u{8b}\u{8}\u{0}",
-    "\n".repeat(10_000) + paused,
-  )
-  with_tool(() => {
-    for command in saving_lines() { expect_kept(contents, command) }
-  })
-}
-
-test "forgetting the output's name costs no recording" with scenarios {
-  with_tool(() => {
-    expect run_command("plot --min-pairs 1 -o a.csv b.csv").exit_code == 1
-    expect read_file("a.csv") == paused
-  })
-}
-
-test "a simulated recording isn't overwritten" with scenarios {
-  with_tool(() => {
-    expect run_command("simulate --hours 0.001 -o made.csv") == CommandResult {}
-    expect run_command("simulate --hours 0.001 --seed 2 -o made.csv").exit_code == 1
-    expect read_file("made.csv") == run_command("simulate --hours 0.001").stdout
-  })
-}
-
-test "an earlier result or an empty file is replaced" with scenarios {
-  with_tool(() => {
-    earlier = result_lines().map(command => run_command(command).stdout) + [""]
-    for contents in earlier {
-      for command in saving_lines() { expect_replaced(contents, command) }
-    }
-  })
-}
-
-test "a result is kept if there are readings below it, or if it's part of a drawing"
-    with scenarios {
-  rows = """
-    0,13 1,14 2,1 3,-8 4,-11 5,0 6,-10 7,-14 8,2 9,1 10,5 11,-9 12,0 13,-1 14,-15 15,5 16,3 17,24
-    18,2 19,-1 20,12 21,2 22,9 23,-4
-    """
-  readings = csv_file("time,z", rows)
-  (command, options, before, after) = each(
-    ("report", "", "", readings),
-    ("points", "", "", readings),
-    ("figures", " --max-white 0.01", "", readings),
-    ("plot", "", "<svg xmlns='http://www.w3.org/2000/svg'><text>Mine</text>\n", "</svg>\n"),
-  )
-  with_tool(() => {
-    write_file("a.csv", readings)
-    contents = "{before}{run_command("{command} a.csv").stdout}{after}"
-    expect_kept(contents, "{command} a.csv{options}")
-  })
-}
-
-test "a recording that takes a free name at any moment of a save is kept" with scenarios {
-  operation = each(1..=40)
-  with_tool(() => {
-    (_, arrival) = sim.pause_at_file_operation(
-      operation,
-      1m,
-      () => run_command("simulate --hours 0.001 -o new.csv"),
-      _ => write_file("new.csv", paused),
-    )
-
-    if operation == 40 { expect arrival is none }  // So no moment was left out.
-    if arrival is not none { expect read_file("new.csv") == paused }
-  })
-}
-
-test "a crash or a failing disk leaves the old result or the new one" with scenarios {
-  with_tool(() => {
-    expect run_command("points a.csv -o out") == CommandResult {}
-    check_all_or_nothing("report a.csv --min-pairs 1 -o out")
   })
 }
 
@@ -686,7 +562,7 @@ test "each of simulate's noises comes back from the report" with scenarios {
 }
 
 // Four files, a.csv to d.csv, whose sensors have figures, ceilings or neither.
-fn with_lot(scene: fn()) {
+pub fn with_lot(scene: fn()) {
   odd_rows = List.filled_by(24, row => {
     short = if row < 4 { "{[1, 4, 2, 6][row]}" } else { "" }
     "{row},7,{short},{row % 2 * 8}"
@@ -791,17 +667,6 @@ test "a filter's low start passes no sensor, and unsure exits with 4" with scena
   })
 }
 
-test "a list with a fail in it is saved over an earlier list" with scenarios {
-  with_lot(() => {
-    expect run_command("figures a.csv -o lot.csv") == CommandResult {}
-    expect run_command("figures a.csv --max-white 0.01 -o lot.csv")
-      == CommandResult { exit_code: 3 }
-    expect (read_file("lot.csv") else "").lines()[1]
-      == "a,white,deg/sqrt(h),0.1762907,0.1418687,0.2346126,0.5,5,,0.01,fail"
-    expect read_file("lot.csv") == run_command("figures a.csv --max-white 0.01").stdout
-  })
-}
-
 test "a report ends with its verdicts, in the order of the figures" with scenarios {
   with_lot(() => {
     expect run_command("report a.csv --max-walk 410.0 --max-white 0.21") == CommandResult {
@@ -867,7 +732,7 @@ test "with limits, a refusal exits with 1 and gives no verdicts" with scenarios 
 }
 
 // A number from 0.001 to 1000, in tenths of a decade.
-type Level = Int where -30 <= it <= 30
+pub type Level = Int where -30 <= it <= 30
 
 fn amount(level: Level) -> F64 { 10.0.pow(F64(level) / 10.0) }
 
@@ -1121,121 +986,6 @@ test "the value of a skipped reading changes nothing that any command prints" (
       expect run_command("{command} a.csv {options}") == undisturbed
     }
   })
-}
-
-// What the commands print for sensors with figures, ceilings, no change and no points. The longest
-// results are many times what a file's start could show.
-fn results_of_lot() -> List<Text> {
-  ["a.csv", "c.csv --skip 20:", "b.csv d.csv --rate 1000", "c.csv a.csv ".repeat(12).trim()]
-    .flat_map(
-      files => ["points {files}"] + judging_commands.flat_map(name => [
-        "{name} {files}",
-        "{name} {files} --max-white 0.2 --max-bias 1e9 --max-walk 400",
-      ])
-    )
-    .map(command => run_command(command).stdout)
-}
-
-// Text on the line where a report begins can't be told from its first sensor's name.
-fn expect_kept_beside(result: Str, own: [u8]) {
-  expect_kept(concat([result, own]))
-  expect_kept(concat([result, own, "\n"]))
-  expect_kept(concat([result, "\n", own, "\n"]))
-  expect_kept(concat([own, "\n", result]))
-  expect_kept(concat([result, own, "\n", result]))
-}
-
-test "any bytes before or after any result keep it from being replaced" (
-  first: u8,
-  rest: List<u8>,
-  choice: u8,
-) with scenarios {
-  with_lot(() => {
-    name = result_commands[choice % 4]
-    result = run_command("{name} {["a.csv", "c.csv"][choice / 4 % 2]}").stdout
-    expect_kept_beside(result, [first] + rest)
-  })
-}
-
-test "a result is kept beside notes or readings that look like a part of it" with scenarios {
-  own = each(
-    "pass: looks good to me",
-    "unit 7: 2 readings at 1 Hz, 0 gaps\n\ntime,z\n0,1",
-    "    1  29410  21840  44990  23  12",
-    "lot,white,deg/sqrt(h),,,,,,0.2,,",
-    "0,512,498,505,510,500,511,509\n1,511,499,505,509,501,511,508",
-    "1,1,1,1,1,1,1,1",
-    "0,0,0,0,0,0,0,0,0,0,0",
-    "\"an open quote",
-    "<!-- Mine -->",
-    "<svg xmlns=\"http://www.w3.org/2000/svg\"><text>Mine</text>\n</svg>",
-  )
-  with_lot(() => {
-    for result in results_of_lot() { expect_kept_beside(result, own) }
-  })
-}
-
-test "two results in one file are kept, and so is a drawing within a plot's outer tags"
-    with scenarios {
-  with_lot(() => {
-    results = result_commands.map(name => run_command("{name} a.csv").stdout)
-    for first in results {
-      for second in results { expect_kept(first + second) }
-    }
-
-    for tag in ["<title>Sensor", "</svg>"] {
-      expect_kept(results[2].replace(tag, "<text>Mine</text>\n{tag}"))
-    }
-
-    expect_kept("0,1\r1,3\r" + results[1])
-  })
-}
-
-test "every whole result is replaced" with scenarios {
-  with_lot(() => {
-    for result in results_of_lot() { expect_replaced(result) }
-  })
-}
-
-fn expect_results_replaced(name: Str, power: Int) {
-  rows = List.filled_by(12, row => "{row}e{power},{row * row % 7}e{-power},1")
-  names = ["time{name}", "{name}", "{name}2"].map(text => quoted(text))
-  write_file("a.csv", csv_file(names.join(","), rows.join(" ")))
-  for command in result_commands {
-    result = run_command("{command} a.csv --min-pairs 1 --time-unit s")
-    expect result.exit_code == 0
-    expect_replaced(result.stdout)
-  }
-}
-
-test "a result is replaced whatever its sensors' names and the size of its numbers" (
-  name: Text,
-  power: Level,
-) with scenarios {
-  with_tool(() => expect_results_replaced(name, 3 * power))
-}
-
-test "a result is replaced if a name is very long, or looks like a part of a result"
-    with scenarios {
-  name = each("", "=a\n\n\"b,@", "</svg>\n<svg ", "a: 1 reading at 1 Hz", "long".repeat(5000))
-  with_tool(() => expect_results_replaced(name, 0))
-}
-
-test "a report from before there were ceilings is replaced" with scenarios {
-  with_tool(() => expect_replaced("""
-    a: 9 readings at 1 Hz, 1 gap
-
-    τ (s)  deviation (°/h)  95% from     to  pairs  disjoint
-        1            1.414    0.8929  3.333      7         4
-
-    white noise       not seen
-    bias instability  not seen
-    random walk       not seen
-
-    Averaging helps up to about 1 s, where the deviation is 1.41 °/h.
-    The curve doesn't turn up within this recording.
-
-    """))
 }
 
 // A file with a row each second. Each column is its name and its readings.
@@ -1628,7 +1378,7 @@ test "each file's header gives its own time column and its own units" with scena
   })
 }
 
-const twelve_rows = "0,-12 1,-11 2,7 3,-23 4,-1 5,-23 6,11 7,2 8,14 9,-5 10,4 11,-3"
+pub const twelve_rows = "0,-12 1,-11 2,7 3,-23 4,-1 5,-23 6,11 7,2 8,14 9,-5 10,4 11,-3"
 
 test "a time column with two units in its name is refused" with scenarios {
   with_tool(() => {
@@ -1647,15 +1397,5 @@ test "a report has a section for each chosen column, whether it's filtered or ne
     expect run_command(
       "report a.csv --time tick --time-unit ms -c filtered -c dead --unit deg/h --max-bias 25"
     ) == CommandResult { exit_code: 3, stdout: samples.late_white_report }
-  })
-}
-
-test "a report on two sensors is replaced, but not if it's cut short after a table" with scenarios {
-  whole = samples.late_white_report
-  cut = whole.cut_text("\nwhite noise       not seen\n").0
-  with_tool(() => {
-    write_file("a.csv", csv_file("time,z", twelve_rows))
-    expect_replaced(whole, "points a.csv")
-    expect_kept(cut, "points a.csv")
   })
 }

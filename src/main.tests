@@ -5,13 +5,14 @@ import ./agreement { expect_agreement }
 import ./listing { rows_of }
 import ./picture { Picture }
 import ./samples
+import ./end_to_end/points { Skips }
 import ./end_to_end/saving { expect_replaced }
 
 // Its readings alternate, and jump by 100 during a pause.
 pub const paused = "time,z\n0,1\n1,3\n2,1\n3,3\n60,101\n61,103\n62,101\n63,103\n64,101\n"
 pub const two_axes = "time,x,y\n0,0,0\n1,1,2\n"
 pub const damaged = "time,z\n0,1\n1,x\n"
-const in_degrees_an_hour = "--unit deg/h --min-pairs 1"
+pub const in_degrees_an_hour = "--unit deg/h --min-pairs 1"
 
 // The commands that read recordings. All but the last take limits.
 pub const result_commands = ["figures", "report", "plot", "points"]
@@ -35,25 +36,6 @@ pub fn refused(message: Str) -> CommandResult {
   CommandResult { exit_code: 1, stderr: "allan: {message}\n" }
 }
 
-test "points are measured on each side of a gap, and not across it" with scenarios {
-  with_tool(() => {
-    arguments = "a.csv {in_degrees_an_hour}"
-    expect cells(arguments, "tau_s") == ["1", "2"]
-    expect cells(arguments, "deviation_deg_h") == ["1.414214", "0"]
-    expect cells(arguments, "pairs") == ["7", "3"]
-    expect cells(arguments, "disjoint_pairs") == ["4", "2"]
-  })
-}
-
-test "one step that's 41% off is a gap, and one that's 39% off isn't" with scenarios {
-  (off, pairs) = each((39, "199"), (-39, "199"), (41, "198"), (-41, "198"))
-  with_tool(() => {
-    times = List.filled_by(200, row => 100 * row + if row >= 50 { off } else { 0 })
-    write_file("late.csv", "time_ms,z\n" + times.map(time => "{time},1\n").join(""))
-    expect cells("late.csv", "pairs")[0] == pairs
-  })
-}
-
 // Exactly what `points` prints for these rows.
 pub fn listed(rows: Str) -> CommandResult {
   headings =
@@ -63,51 +45,6 @@ pub fn listed(rows: Str) -> CommandResult {
 
 // A header and then rows, which are written here with spaces between them.
 pub fn csv_file(header: Str, rows: Str) -> Text { "{header}\n{rows.words().list().join("\n")}\n" }
-
-test "time stamps that show 11 gaps in 35 steps are refused, and 10 in 32 aren't" with scenarios {
-  rows = """
-    0,-2 1,0 2,-6 4,3 5,6 6,-5 8,-7 9,-7 10,-9 12,3 13,8 14,0 16,-8 17,-2 18,7 20,8 21,2 22,-1
-    24,-4 25,-6 26,-1 28,-3 29,-9 30,-1 32,-1 33,-3 34,-4 36,0 37,0 38,2 40,-7 41,1 42,3
-    """
-  with_tool(() => {
-    write_file("a.csv", csv_file("time,x", rows))
-    expect run_command("points a.csv") == listed("a,1,1,13632.98,10323.92,20074.94,22,11")
-
-    write_file("a.csv", csv_file("time,x", "{rows} 44,7 45,-2 46,-4"))
-    for command in [
-      "points a.csv",
-      "report b.csv a.csv -o out",
-      "plot a.csv -o out",
-      "figures a.csv",
-    ] {
-      expect run_command(command) == refused(
-        "a.csv: the time stamps show 11 gaps in 35 steps, too many to trust them, so give --rate"
-      )
-      expect read_file("out") is none
-    }
-  })
-}
-
-test "with --rate, a log that lost most of its rows is averaged only where it lost none"
-    with scenarios {
-  rows = """
-    0,-2 10,6 30,-1 60,-7 70,8 90,0 110,-9 120,0 150,9 170,0 180,7 200,-3 220,4 250,4 260,0 280,4
-    290,5 310,-4 340,-2 360,0
-    """
-  with_tool(() => {
-    write_file("a.csv", csv_file("time_ms,x", rows))
-    expect run_command("points a.csv --rate 100")
-      == listed("a,0.01,1,21699.77,13983.19,47784.33,6,6")
-  })
-}
-
-test "a point needs five disjoint pairs, unless the user says otherwise" with scenarios {
-  with_tool(() => {
-    expect cells("a.csv", "tau_s").is_empty()
-    expect cells("a.csv --min-pairs 4", "tau_s") == ["1"]
-    expect run_command("points a.csv --min-pairs 0").exit_code == 2
-  })
-}
 
 test "a simulated recording can be read back" with scenarios {
   with_tool(() => {
@@ -129,15 +66,6 @@ test "simulated noise of any size can be read back" with scenarios {
     expect run_command(command) == CommandResult {}
     expect cells("made.csv", "deviation_deg_h")[0].to_float() is some(deviation)
       and (deviation / F64.from_decimal(60, power)).is_near(1.0, 0.05)
-  })
-}
-
-// The true variance is from 1/5.024 to 1/0.000982 times what a single pair shows.
-test "each point has a 95% interval" with scenarios {
-  with_tool(() => {
-    arguments = "b.csv -c x {in_degrees_an_hour}"
-    expect cells(arguments, "low_deg_h") == ["0.3154751"]
-    expect cells(arguments, "high_deg_h") == ["22.56389"]
   })
 }
 
@@ -210,156 +138,6 @@ test "a plot needs at least one point" with scenarios {
         == refused("no point has enough pairs and a deviation above zero")
     }
   })
-}
-
-// Most cells have their reading. Rows come three at a time, so that most time steps are ordinary.
-data Cell { reading: i8, luck: u8 }
-data Burst { follows_lost_row: Bool, rows: [[Cell; 2]; 3] }
-type Bursts = List<Burst> where 1 <= it.size <= 12
-
-const missing_cells = ["", "NA", "nan", "-NaN"]
-
-fn Cell.is_missing(self) -> Bool { @luck % 8 == 5 }
-
-// Five ways to say that the rows are a quarter of a second apart.
-table Timebase    | heading: Str | step: F64 | options: Str {
-  seconds         | "time,"      | 0.25      | ""
-  named_unit      | "t_us,"      | 250_000.0 | ""
-  given_unit      | "tick,"      | 250.0     | "--time tick --time-unit ms"
-  given_rate      | ""           | 0.0       | "--rate 4"
-  rate_and_stamps | "time_ms,"   | 250.0     | "--rate 4"
-}
-
-const exact_headings = ["sensor", "tau_s", "readings_per_average", "pairs", "disjoint_pairs"]
-
-// The rows that `points` should print for one sensor, and their deviations. `ticks` has an entry
-// for each quarter of a second, which is none if that reading was lost for whatever reason.
-fn expected_points(name: Str, ticks: [Int?], min_pairs: Int) -> List<(Text, F64)> {
-  var points = List<(Text, F64)>()
-  for length in [1, 2, 3, 4, 5, 6, 8, 10, 12, 16, 20] {
-    var squares = 0, pairs = 0, disjoint = 0, first_unused = 0
-    for end in 2 * length..=ticks.size {
-      pair = ticks[end - 2 * length..end].filter_map(tick => tick)
-      if pair.size < 2 * length { continue }
-      squares += (pair[length..].sum() - pair[..length].sum()).pow(2)
-      pairs += 1
-      if end - 2 * length >= first_unused {
-        disjoint += 1
-        first_unused = end
-      }
-    }
-
-    if disjoint < min_pairs { continue }
-    deviation = (F64(squares) / F64(2 * pairs * length * length)).sqrt()
-    points.push(("{name} {F64(length) / 4.0} {length} {pairs} {disjoint}", deviation))
-  }
-
-  points
-}
-
-// A range to skip, in eighths of a second, so that its ends fall on rows and between them.
-data Skip { from: Eighths, width: Width? }
-type Eighths = Int where 0 <= it <= 60
-type Width = Int where 1 <= it <= 12
-type Skips = List<Skip> where it.size <= 4
-
-fn Skip.option(self) -> Text {
-  to = if @width is some(width) { "{F64(@from + width) / 8.0}" } else { "" }
-  " --skip {if @from == 0 and to != "" { "" } else { "{F64(@from) / 8.0}" }}:{to}"
-}
-
-fn Skip.holds(self, eighths: Int) -> Bool {
-  eighths >= @from and not (@width is some(width) and eighths >= @from + width)
-}
-
-fn expect_modeled_points(bursts: Bursts, timebase: Timebase, needs_two: Bool, ranges: [Skip] = []) {
-  var file = "{timebase.heading}x,y\n", ticks: [List<Int?>; 2] = [[], []]
-  for burst in bursts {
-    if burst.follows_lost_row {
-      for edit column in ticks { column.push(none) }
-      if timebase is :given_rate { file.add("\n") }
-    }
-
-    for row in burst.rows {
-      if timebase is not :given_rate { file.add("{F64(ticks[0].size) * timebase.step},") }
-      texts = row.map(cell => if cell.is_missing() {
-        Text(missing_cells[cell.luck / 8 % 4])
-      } else {
-        "{cell.reading}"
-      })
-
-      file.add(texts.join(",") + "\n")
-      for i, cell in row {
-        ticks[i].push(if cell.is_missing() { none } else { Int(cell.reading) })
-      }
-    }
-  }
-
-  // Only a file without stamps has a line for a lost row, so only there can it be the first.
-  first_tick = if bursts[0].follows_lost_row and timebase is not :given_rate { 1 } else { 0 }
-  var counts_of_readings = List<(Int, Int)>()
-  for edit column in ticks {
-    whole = column.count(tick => tick is not none)
-    for i, edit tick in column {
-      if ranges.any(range => range.holds(2 * (i - first_tick))) { tick = none }
-    }
-
-    remaining = column.count(tick => tick is not none)
-    counts_of_readings.push((remaining, whole - remaining))
-  }
-
-  options = timebase.options + ranges.map(range => range.option()).join("")
-  min_pairs = if needs_two { 2 } else { 1 }
-  expected = expected_points("x", ticks[0], min_pairs) + expected_points("y", ticks[1], min_pairs)
-  with_tool(() => {
-    write_file("made.csv", file)
-    arguments = "made.csv --unit deg/h --min-pairs {min_pairs} {options.trim()}".trim()
-    result = run_command("points {arguments}")
-
-    // A file has at most 35 steps, so any 11 gaps are more than 1 in 100.
-    lost_rows = bursts[1..].count(burst => burst.follows_lost_row)
-    if lost_rows > 10 and not timebase.options.contains("--rate") {
-      expect result.exit_code == 1 and result.stdout == "" and result.stderr.contains("11 gaps")
-      return
-    }
-
-    expect result.exit_code == 0
-    rows = rows_of(result.stdout)
-    expect rows.size == expected.size
-    for i, (counts, deviation) in expected {
-      expect exact_headings.map(heading => rows[i].get(heading)).join(" ") == counts
-      expect (rows[i].known("deviation_deg_h") - deviation).abs() <= 1e-6 * deviation
-    }
-
-    headings = run_command("report {arguments}").stdout.lines().filter(line => line.contains(" Hz"))
-    for i, (remaining, skipped) in counts_of_readings {
-      expect headings[i].starts_with("{["x", "y"][i]}: {remaining} reading")
-      expect headings[i].split(',').get(2)
-        == if ranges.is_empty() { none } else { " {skipped} skipped" }
-    }
-  })
-}
-
-test "each column's points match a model, from the file to what's printed" (
-  bursts: Bursts,
-  timebase: Timebase,
-  needs_two: Bool,
-) with scenarios {
-  expect_modeled_points(bursts, timebase, needs_two)
-}
-
-test "with ranges skipped, the points and the report's counts match a model" (
-  bursts: Bursts,
-  timebase: Timebase,
-  ranges: Skips,
-) with scenarios {
-  expect_modeled_points(bursts, timebase, false, ranges)
-}
-
-test "the points match a model with 10 or 11 lost rows, which are seldom drawn" with scenarios {
-  rows = [1, 5, 2].map(reading => [Cell { reading: i8(reading), luck: 0 }; 2])
-  burst = Burst { follows_lost_row: true, rows: [rows[0], rows[1], rows[2]] }
-  expect_modeled_points(List.filled(each(11, 12), burst), each(Timebase.all), false)
 }
 
 test "each of simulate's noises comes back from the report" with scenarios {
@@ -1049,47 +827,6 @@ test "a rise that the later points rule out isn't quoted as a random walk" with 
   })
 }
 
-test "steps of 7 and 3 ms at 200 Hz are no gaps, in milliseconds, seconds or Unix time"
-    with scenarios {
-  readings = [
-    -3, 5, -2, -3, -9, -2, 11, 4, 10, 2, 4, 2, -17, 9, 5, 5, -17, -17, -9, -5, 3, 0, 5, -6,
-  ]
-  with_tool(() => {
-    for file in ["ms", "sec", "unix", "late"] {
-      var text = if file == "ms" { "time_ms,z\n" } else { "time,z\n" }
-      for row, reading in readings {
-        stamp = 200 + 5 * row + if row % 4 == 2 { 2 } else { 0 }
-        text.add(match file {
-          "ms" => "{stamp}"
-          "sec" => "0.{stamp}"
-          "unix" => "1800000000.{stamp}"
-          else => "1800000000.{stamp}{if row == 10 { 1 } else { 0 }}"
-        })
-
-        text.add(",{reading}\n")
-      }
-
-      write_file("{file}.csv", text)
-    }
-
-    expect run_command("points ms.csv sec.csv unix.csv late.csv --rate 200 --unit deg/h")
-      == listed("""
-        ms,0.005,1,7.164223,5.321591,10.96238,23,12
-        ms,0.01,2,6.681976,4.686284,11.62003,21,6
-        sec,0.005,1,7.164223,5.321591,10.96238,23,12
-        sec,0.01,2,6.681976,4.686284,11.62003,21,6
-        unix,0.005,1,7.164223,5.321591,10.96238,23,12
-        unix,0.01,2,6.681976,4.686284,11.62003,21,6
-        late,0.005,1,7.484905,5.513147,11.65451,21,11
-        late,0.01,2,7.052325,4.845949,12.90836,17,5
-        """)
-
-    write_file("a.csv", csv_file("time,z", "0.100,1 0.105,2 0.112,1 0.115,2 0.120,1"))
-    expect run_command("report a.csv --rate 200").stdout.lines()[0]
-      == "a: 5 readings at 200 Hz, 0 gaps"
-  })
-}
-
 test "blank lines after a spreadsheet's header count toward a skip's seconds" with scenarios {
   readings = "800 500 13 14 1 -8 -11 0 -10 -14 2 NA 23 -7 4 1 8 -14 -4 -8"
   with_tool(() => {
@@ -1113,26 +850,6 @@ test "with Unix times, a row that's 1 ms early at 10 Hz is on either end of a sk
     expect run_command("points a.csv --rate 10 --skip 1.2:1.5 --unit deg/h") == listed("""
       a,0.1,1,8.164558,6.141123,12.18255,25,13
       a,0.2,2,5.399515,3.814699,9.226244,21,6
-      """)
-  })
-}
-
-test "whole milliseconds at 400 Hz give that rate and show one lost row, in either unit"
-    with scenarios {
-  rows = """
-    0,0 2,5 5,-5 7,4 10,9 12,4 15,16 17,-9 20,1 22,-7 25,-8 27,-2 30,2 35,304 37,305 40,322 42,309
-    45,284 47,302 50,294 52,295 55,313 57,298 60,280 62,303 65,297
-    """
-  in_seconds =
-    rows.words().map(row => "7.{row.cut(',').0.pad_start(3, '0')},{row.cut(',').1 else ""}")
-  with_tool(() => {
-    write_file("ms.csv", csv_file("time_ms,z", rows))
-    write_file("sec.csv", csv_file("time,z", in_seconds.join(" ")))
-    expect run_command("points ms.csv sec.csv --unit deg/h") == listed("""
-      ms,0.0025,1,9.301658,6.962859,14.01241,24,12
-      ms,0.005,2,7.162402,5.028471,12.42403,20,6
-      sec,0.0025,1,9.301658,6.962859,14.01241,24,12
-      sec,0.005,2,7.162402,5.028471,12.42403,20,6
       """)
   })
 }

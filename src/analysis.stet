@@ -23,7 +23,7 @@ pub RateUnit is cli.Cli {
 
 // As in `gz (rad/s)` or `z [°/h]`. A letter of any alphabet makes `rad` part of another word, as in
 // `grad` or `µrad`.
-pub fn unit_named_in(column: Str) -> RateUnit {
+pub fn rate_unit_named_in(column: Str) -> RateUnit {
   name = column.lower_ascii()
   characters = name.char_list()
   if characters.split_where(c => not unicode.is_letter(c)).any(word => word == ['r', 'a', 'd']) {

@@ -12,6 +12,7 @@ import ./recording { Recording }
 import ./report
 import ./skips
 import ./synthetic
+import ./time_units { TimeUnit }
 import ./verdicts { Limits }
 
 // Whatever command is added, it can only change a file by the one call that spares recordings.
@@ -32,7 +33,7 @@ data Options {
   columns: List<Text>,  // a column of readings to use; without it, all are used
   unit: RateUnit?,  // the unit of all readings; without it, what a column's name says, or deg/s
   time: Text?,  // the column of time stamps, if its name doesn't say so
-  time_unit: recording.TimeUnit?,  // what the time stamps count, if not seconds
+  time_unit: TimeUnit?,  // what the time stamps count, if not seconds
   rate: recording.Rate?,  // samples a second; any time stamps still show the gaps
   skips: List<skips.Range>,  // leave out these seconds from each file's start, as in 60:90 or :1800
   min_pairs: allan.MinPairs = 5,  // leave off points with fewer pairs that share no reading
@@ -115,7 +116,7 @@ fn read_sensors(files: [cli.File], options: Options) -> List<Sensor> {
     source = read_recording(file, options)
     for column in source.columns {
       name = sensor_name(file.text(), column.name, files.size > 1, source.columns.size > 1)
-      unit = options.unit else analysis.unit_named_in(column.name)
+      unit = options.unit else analysis.rate_unit_named_in(column.name)
       sensors.push(analysis.analyze(name, source, column, unit, options.min_pairs))
     }
   }

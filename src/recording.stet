@@ -1,7 +1,8 @@
 // Reads a recording from CSV, a line at a time: a header, and then a row for each sample.
 import csv
-import unicode
 import ./skips
+import ./time_names { names_a_time, time_unit_named_in }
+import ./time_units { TimeUnit }
 import ./timing { Stamps }
 
 // Within these sizes, nothing that's worked out from a recording can overflow.
@@ -9,15 +10,6 @@ const largest = 1e100
 const smallest_interval = 1e-100
 
 pub type Rate = F64 where 1e-100 <= it <= 1e100, "has to be a positive number of samples a second"
-
-pub table TimeUnit | seconds: F64 | milliseconds: F64 {
-  s                | 1.0          | 1e3
-  ms               | 1e-3         | 1.0
-  us               | 1e-6         | 1e-3
-  ns               | 1e-9         | 1e-6
-  min              | 60.0         | 60e3
-  h                | 3600.0       | 3600e3
-}
 
 // What the user said about the files. Whatever is left out is taken from the header.
 pub data Layout {
@@ -318,7 +310,7 @@ fn plan_for(names: [Text], layout: Layout) -> Plan {
   }
 
   timebase: Timebase = match (time_cell, layout.rate) {
-    (some(cell), rate) => :stamps(cell, layout.time_unit else unit_named_in(names[cell]), rate)
+    (some(cell), rate) => :stamps(cell, layout.time_unit else clear_time_unit(names[cell]), rate)
     (none, some(rate)) => :steady(rate)
     (none, none) => fail Invalid { reason: "there's no time column, so give --time or --rate" }
   }
@@ -337,76 +329,12 @@ fn plan_for(names: [Text], layout: Layout) -> Plan {
   Plan { timebase, reading_cells }
 }
 
+fn clear_time_unit(name: Str) -> TimeUnit {
+  time_unit_named_in(name)
+    else fail Invalid { reason: "the unit of {name} isn't clear, so give --time-unit" }
+}
+
 fn cell_named(names: [Text], wanted: Str) -> Int {
   names.find_where(name => name == wanted)
     else fail Invalid { reason: "there's no column {wanted}, only {names.join(", ")}" }
-}
-
-// An accent may be a character of its own, after its letter.
-fn is_in_word(character: Char) -> Bool {
-  unicode.is_letter(character) or unicode.category(character) is :nonspacing_mark
-}
-
-fn words_of(name: Str) -> List<Text> {
-  unicode
-    .split_where(name.lower_ascii(), character => not is_in_word(character))
-    .filter(word => not word.is_empty())
-    .map(word => Text(word))
-}
-
-fn names_a_time(name: Str) -> Bool {
-  name.lower_ascii().contains("time")
-    or name == "t"
-    or ["t_", "t ", "t(", "t["].any(start => name.starts_with(start))
-    or words_of(name).has("seconds")
-    or is_t_with_wide_unit(name)
-}
-
-// As in `t（ms）`. It needs a unit of time, since `t（°C）` is a sensor.
-fn is_t_with_wide_unit(name: Str) -> Bool {
-  ["t", unit] = words_of(name) else return false
-  name.starts_with("t") and name.get(1) is some(128..=255) and unit_spelled(unit) is not none
-}
-
-// As in `time_ms`, `TimeUS` or `timestamp [nanoseconds]`.
-fn unit_named_in(name: Str) -> TimeUnit {
-  bare = name.lower_ascii().replace("timestamp", " ").replace("time", " ")
-  var units = List<TimeUnit>()
-  for word in words_of(bare) + words_of(spaced_at_capitals(name)) {
-    if unit_spelled(word) is some(unit) { units.push_unique(unit) }
-  }
-
-  // Seconds may be part of a smaller unit's name, as in `milli_seconds` or `mS`.
-  if units.any(unit => unit.seconds < 1.0) { units.retain(unit => unit is not :s) }
-  if units.size > 1 {
-    fail Invalid { reason: "the unit of {name} isn't clear, so give --time-unit" }
-  }
-
-  units.first() else :s
-}
-
-fn spaced_at_capitals(name: Str) -> Text {
-  var spaced = "", previous: Char = ' '
-  for character in name.chars {
-    if previous is 'a'..='z' and character is 'A'..='Z' { spaced.push(' ') }
-    spaced.push_char(character)
-    previous = character
-  }
-
-  spaced
-}
-
-fn unit_spelled(word: Str) -> TimeUnit? {
-  var short = Text(word)
-  for long in ["seconds", "second", "secs", "sec"] { short = short.replace(long, "s") }
-
-  match short {
-    "s" => :s
-    "ms" | "milli" | "millis" => :ms
-    "us" | "\u{b5}s" | "\u{3bc}s" | "micro" | "micros" => :us  // The micro sign, and a Greek mu.
-    "ns" | "nano" | "nanos" => :ns
-    "min" | "mins" | "minute" | "minutes" => :min
-    "h" | "hr" | "hrs" | "hour" | "hours" => :h
-    else => none
-  }
 }

@@ -13,6 +13,7 @@ import ./report
 import ./skips
 import ./synthetic
 import ./time_units { TimeUnit }
+import ./timebases { Rate }
 import ./verdicts { Limits }
 
 // Whatever command is added, it can only change a file by the one call that spares recordings.
@@ -34,7 +35,7 @@ data Options {
   unit: RateUnit?,  // the unit of all readings; without it, what a column's name says, or deg/s
   time: Text?,  // the column of time stamps, if its name doesn't say so
   time_unit: TimeUnit?,  // what the time stamps count, if not seconds
-  rate: recording.Rate?,  // samples a second; any time stamps still show the gaps
+  rate: Rate?,  // samples a second; any time stamps still show the gaps
   skips: List<skips.Range>,  // leave out these seconds from each file's start, as in 60:90 or :1800
   min_pairs: allan.MinPairs = 5,  // leave off points with fewer pairs that share no reading
 }
@@ -42,13 +43,13 @@ data Options {
 type Amount = F64 where 0.0 <= it <= 1e100, "has to be a number that isn't negative"
 
 data Simulation {
-  out: cli.File?,               // save to this file instead of printing
-  hours: Amount = 4.0,          // how long to record
-  rate: recording.Rate = 50.0,  // samples a second
-  white: Amount = 0.05,         // white noise, in °/√h
-  bias: Amount = 5.0,           // bias instability, in °/h
-  walk: Amount = 20.0,          // random walk, in °/h/√h
-  seed: Int = 1,                // the same seed makes the same recording
+  out: cli.File?,        // save to this file instead of printing
+  hours: Amount = 4.0,   // how long to record
+  rate: Rate = 50.0,     // samples a second
+  white: Amount = 0.05,  // white noise, in °/√h
+  bias: Amount = 5.0,    // bias instability, in °/h
+  walk: Amount = 20.0,   // random walk, in °/h/√h
+  seed: Int = 1,         // the same seed makes the same recording
 }
 
 Command is cli.Cli

@@ -1,5 +1,6 @@
 import ./helpers { quoted }
-import ./recording { Layout, Rate, parse, refusal, shown }
+import ./recording { Layout, parse, refusal, shown }
+import ./timebases { Rate }
 
 // Every space, punctuation mark and symbol that Unicode has, and the spaces that have no width.
 fn separators() -> List<Char> {

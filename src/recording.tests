@@ -1,3 +1,5 @@
+import ./timing { Step, Ticks, starts }
+
 pub fn parse(text: [u8], layout: Layout = Layout {}) -> Recording {
   var reader = Reader.new(layout)
   for line in text.split('\n') { reader.add_line(line) }
@@ -26,117 +28,10 @@ test "columns that weren't asked for aren't read" {
   expect shown(parse("tick,a,note,b\n0,1,ok,2\n1,3,hot,4", layout)) == ["b [2, 4]", "a [1, 3]"]
 }
 
-test "time stamps that count from 1970 still show one dropped row at 1 kHz" {
-  (name, start, end) = each(("time", "1799447075.00", ""), ("time_ns", "179944707500", "000000"))
-  rows = [0, 1, 2, 4, 5].map(tick => "{start}{tick}{end},1")
-  recording = parse("{name},x\n{rows.join("\n")}")
-  expect (recording.interval / 0.001).is_near(1.0, 1e-3)
-  expect recording.follows_gap == [false, false, false, true, false]
-}
-
 test "without time stamps, a blank line is a missing sample" {
   recording = parse("x\n1\n\n2\n \n3", Layout { rate: 4.0 })
   expect recording.interval == 0.25
   expect shown(recording) == ["x [1, NaN, 2, NaN, 3]"]
-}
-
-test "a whole step that's exactly 40% off a given rate isn't a gap" {
-  (name, rate, step) =
-    each(("t_ms", 700.0, 2), ("t_ms", 600.0, 1), ("t_us", 100.0, 6000), ("t_ns", 100.0, 14_000_000))
-  expect parse("{name},x\n0,1\n{step},1", Layout { rate }).follows_gap == [false, false]
-}
-
-// Stamps are written exactly, as a number of ticks that are each 10 to the `power` of the unit.
-table Ticks    | unit: TimeUnit | power: Int {
-  s            | :s             | -3
-  ms           | :ms            | 0
-  us           | :us            | 3
-  ns           | :ns            | 6
-  fine_s       | :s             | -4
-  fine_ms      | :ms            | -1
-  fine_us      | :us            | 2
-  fine_ns      | :ns            | 5
-  fine_minutes | :min           | -5
-  fine_hours   | :h             | -7
-}
-
-fn Ticks.seconds(self) -> F64 { @unit.seconds * 10.0.powi(@power) }
-
-// The first stamp is `late` ticks after `start`, which is in seconds.
-fn Ticks.file(self, start: F64, late: Int, steps: [Int]) -> Text {
-  var tick = ((start / @seconds()).round().to_int() else panic("it fits")) + late
-  var text = "t_{@unit.name},x\n{tick}e{@power},1"
-  for step in steps {
-    tick += step
-    text.add("\n{tick}e{@power},1")
-  }
-
-  text
-}
-
-const starts = [0.0, -0.02, 28_800.0, 1.8e9]
-
-// The rules for the usual step and for gaps, in whole numbers.
-fn modeled_gaps(steps: [Int], given: Int?) -> List<Bool> {
-  median = steps.sorted()[(steps.size - 1) / 2]
-  ordinary = steps.filter(step => 10 * median <= 16 * step and 10 * step <= 16 * median)
-  (total, count) = if given is some(step) { (step, 1) } else { (ordinary.sum(), ordinary.size) }
-  [false][..] + steps.map(step => 10 * (step * count - total).abs() > 4 * total)
-}
-
-fn expect_modeled_gaps(ticks: Ticks, late: Int, steps: [Int]) {
-  for start in starts {
-    text = ticks.file(start, late, steps)
-    expect parse(text).follows_gap == modeled_gaps(steps, none)
-    expect parse(text, Layout { rate: 1.0 / (5.0 * ticks.seconds()) }).follows_gap
-      == modeled_gaps(steps, 5)
-  }
-}
-
-// Around a usual step of 5, many of these are exactly 40% or a factor of 1.6 off.
-type Step = Int where 2 <= it <= 9
-type Steps = List<Step> where 1 <= it.size <= 10
-
-test "stamps show the gaps that exact arithmetic does, in any unit and from any start" (
-  steps: Steps,
-  late: u16,
-) {
-  for ticks in Ticks.all {
-    expect_modeled_gaps(ticks, late, steps.map(step => Int(step)))
-  }
-}
-
-test "stamps show the gaps that exact arithmetic does on the very edges, which are seldom drawn" {
-  (ticks, steps) = (each(Ticks.all), each([5, 7, 3, 5, 5], [5, 8, 5, 7, 5], [8, 5, 8, 11, 4]))
-  for late in 0..100 { expect_modeled_gaps(ticks, late, steps) }
-}
-
-// One step that's 1 ms off moves the usual one by less than a Unix time can show.
-test "a long recording's milliseconds show the same gaps in any unit" {
-  var steps = List.filled(20_000, 5)
-  (steps[100], steps[101], steps[9000]) = (7, 3, each(4, 5, 6))
-  expect_modeled_gaps(each(Ticks.s, Ticks.ms, Ticks.us, Ticks.ns), 123, steps)
-}
-
-test "at 200 Hz, a step that's a tenth of a millisecond or a microsecond past 40% is a gap" {
-  (ticks, start) = (each(Ticks.fine_s, Ticks.fine_ns), each(starts))
-  for late in 0..100 {
-    text = ticks.file(start, late, [50, 71, 29, 70, 30])
-    expect parse(text, Layout { rate: 200.0 }).follows_gap
-      == [false, false, true, true, false, false]
-
-    first = 1_800_000_000_000_000 + late
-    rows = [0, 7001, 10_000, 17_000, 20_000].map(micros => "{first + micros}e-6,1")
-    expect parse("t,x\n{rows.join("\n")}", Layout { rate: 200.0 }).follows_gap
-      == [false, true, true, false, false]
-  }
-}
-
-test "one huge stamp hides no gap, and nor do stamps that are too large to be exact" {
-  expect parse("t,x\n0,1\n0.0071,1\n0.0141,1\n1e90,1", Layout { rate: 200.0 }).follows_gap
-    == [false, true, false, true]
-  rows = [0, 1, 2, 4, 5].map(tick => "{8_000_000_000_000_000 + tick},1")
-  expect parse("t,x\n{rows.join("\n")}").follows_gap == [false, false, false, true, false]
 }
 
 test "with a rate, one row is enough, and the time stamps still have to advance" {

@@ -4,7 +4,6 @@ import ./skips
 import ./time_names { names_a_time, time_unit_named_in }
 import ./time_units { TimeUnit }
 import ./timebases { Rate, Timebase, with_interval_and_gaps }
-import ./timing
 
 // Within this size, nothing that's worked out from a recording can overflow.
 const largest = 1e100
@@ -64,116 +63,7 @@ pub fn Reader.finish(take self) -> Recording {
   @accept(@rows.end())
   plan = @plan else fail Invalid { reason: "there are no rows of readings" }
   whole = with_interval_and_gaps(plan.timebase, @times, take @columns)
-  after_skips(whole, @layout.skips, plan.timebase, @times)
-}
-
-spec fn present(readings: [F64]) -> Int { readings.count(reading => not reading.is_nan()) }
-
-// How long after the first row this one comes, with up to a microsecond added for rounding.
-spec fn seconds_at(row: Int, timebase: Timebase, times: [F64]) -> F64 {
-  match timebase {
-    :stamps(_, unit, _) => if 0 <= row < times.size {
-      (times[row] - times[0]) * unit.seconds
-        + min(timing.rounding(times[0], times[row]) * unit.seconds, 1e-6)
-    } else {
-      F64.nan()
-    }
-    :steady(rate) => F64(row) / rate
-  }
-}
-
-fn after_skips(
-  take recording: Recording,
-  ranges: [skips.Range],
-  timebase: Timebase,
-  times: [F64],
-) -> Recording {
-  spec whole = old recording
-
-  // The rate and the gaps stay those of the whole file, and without a range so does everything.
-  claim identical(result.interval, whole.interval) and result.follows_gap == whole.follows_gap
-  claim if ranges.is_empty() { identical(result, whole) }
-
-  // Nothing is left of a reading in a range, and no other reading is touched.
-  claim result.columns.size == whole.columns.size
-  claim every i, column in result.columns {
-    column.readings.size == whole.columns[i].readings.size
-      and every row, reading in column.readings {
-        if skips.is_in_any(ranges, seconds_at(row, timebase, times), whole.interval) {
-          reading.is_nan()
-        } else {
-          identical(reading, whole.columns[i].readings[row])
-        }
-      }
-  }
-
-  // Each reading that was there either remains or is counted as skipped.
-  claim if not ranges.is_empty() {
-    every i, column in result.columns {
-      column.skipped is some(count)
-        and present(column.readings) + count == present(whole.columns[i].readings)
-    }
-  }
-
-  if ranges.is_empty() { return recording }
-
-  // A row that's on a range's end mustn't seem to come before it.
-  seconds = match timebase {
-    :stamps(_, unit, _) => times.map(time => {
-      doubt = min(timing.rounding(times[0], time) * unit.seconds, 1e-6)
-      (time - times[0]) * unit.seconds + doubt
-    })
-    :steady(rate) => List.filled_by(recording.follows_gap.size, row => F64(row) / rate)
-  }
-
-  is_skipped = skips.find_rows(ranges, seconds, recording.interval)
-  for edit column in recording.columns { column.leave_out(is_skipped) }
-  recording
-}
-
-// Two recordings that differ only in the values that are skipped leave the very same readings to
-// be analyzed.
-pub proof fn skipped_values_leave_no_trace(
-  a: Recording,
-  b: Recording,
-  ranges: [skips.Range],
-  timebase: Timebase,
-  times: [F64],
-  column: Int,
-) {
-  require identical(a.interval, b.interval), a.follows_gap == b.follows_gap
-  require 0 <= column < a.columns.size, column < b.columns.size
-  require a.columns[column].readings.size == b.columns[column].readings.size
-  require every row, reading in a.columns[column].readings {
-    skips.is_in_any(ranges, seconds_at(row, timebase, times), a.interval)
-      or identical(reading, b.columns[column].readings[row])
-  }
-
-  claim if after_skips(a, ranges, timebase, times) returns rest_of_a
-      and after_skips(b, ranges, timebase, times) returns rest_of_b {
-    identical(rest_of_a.columns[column].readings, rest_of_b.columns[column].readings)
-  }
-}
-
-fn Column.leave_out(edit self, is_skipped: [Bool]) {
-  require is_skipped.size == @readings.size
-
-  claim @readings.size == is_skipped.size
-  claim every row, reading in @readings {
-    if is_skipped[row] { reading.is_nan() } else { identical(reading, (old @readings)[row]) }
-  }
-
-  claim @skipped is some(count) and count + present(@readings) == present(old @readings)
-
-  var skipped = 0
-  for row, edit reading in @readings {
-    if is_skipped[row] and not reading.is_nan() {
-      reading = F64.nan()
-      skipped += 1
-    }
-  }
-
-  @skipped = skipped
+  skips.after_skips(whole, @layout.skips, plan.timebase, @times)
 }
 
 fn Reader.accept(edit self, outcome: csv.LineResult) {

@@ -1,4 +1,7 @@
 // The stretches of time that the user leaves out, such as a warm-up or a bump.
+import ./recording { Column, Recording }
+import ./timebases { Timebase }
+import ./timing
 
 // Seconds from a file's first row, up to but not including `to`. That's infinite if it has no end.
 pub data Range { from: F64, to: F64 } where 0.0 <= from < to
@@ -26,7 +29,7 @@ pub Range is FromText {
 const nearness = 0.010_000_01
 
 // Whether a row at this time is on or after the start of a range, and neither on nor after its end.
-pub spec fn is_in_any(ranges: [Range], time: F64, interval: F64) -> Bool {
+spec fn is_in_any(ranges: [Range], time: F64, interval: F64) -> Bool {
   any range in ranges {
     range.from - 0.010_000_01 * interval <= time < range.to - 0.010_000_01 * interval
   }
@@ -34,7 +37,7 @@ pub spec fn is_in_any(ranges: [Range], time: F64, interval: F64) -> Bool {
 
 // Says of each row whether it's in one of the ranges. `seconds` has each row's time, and `interval`
 // is the usual step.
-pub fn find_rows(ranges: [Range], seconds: [F64], interval: F64) -> List<Bool> {
+fn find_rows(ranges: [Range], seconds: [F64], interval: F64) -> List<Bool> {
   require seconds.is_sorted(), interval > 0.0, interval.is_finite()
 
   claim result.size == seconds.size
@@ -69,4 +72,115 @@ fn rows_before(edge: F64, seconds: [F64], interval: F64) -> Int {
   claim every row, time in seconds { (row < result) == (time < edge - nearness * interval) }
 
   seconds.partition_point(time => time < edge - nearness * interval)
+}
+
+spec fn present(readings: [F64]) -> Int { readings.count(reading => not reading.is_nan()) }
+
+// How long after the first row this one comes, with up to a microsecond added for rounding.
+spec fn seconds_at(row: Int, timebase: Timebase, times: [F64]) -> F64 {
+  match timebase {
+    :stamps(_, unit, _) => if 0 <= row < times.size {
+      (times[row] - times[0]) * unit.seconds
+        + min(timing.rounding(times[0], times[row]) * unit.seconds, 1e-6)
+    } else {
+      F64.nan()
+    }
+    :steady(rate) => F64(row) / rate
+  }
+}
+
+// Takes out the readings in the ranges. `times` has the stamps, if the timebase has any.
+pub fn after_skips(
+  take recording: Recording,
+  ranges: [Range],
+  timebase: Timebase,
+  times: [F64],
+) -> Recording {
+  spec whole = old recording
+
+  // The rate and the gaps stay those of the whole file, and without a range so does everything.
+  claim identical(result.interval, whole.interval) and result.follows_gap == whole.follows_gap
+  claim if ranges.is_empty() { identical(result, whole) }
+
+  // Nothing is left of a reading in a range, and no other reading is touched.
+  claim result.columns.size == whole.columns.size
+  claim every i, column in result.columns {
+    column.readings.size == whole.columns[i].readings.size
+      and every row, reading in column.readings {
+        if is_in_any(ranges, seconds_at(row, timebase, times), whole.interval) {
+          reading.is_nan()
+        } else {
+          identical(reading, whole.columns[i].readings[row])
+        }
+      }
+  }
+
+  // Each reading that was there either remains or is counted as skipped.
+  claim if not ranges.is_empty() {
+    every i, column in result.columns {
+      column.skipped is some(count)
+        and present(column.readings) + count == present(whole.columns[i].readings)
+    }
+  }
+
+  if ranges.is_empty() { return recording }
+
+  // A row that's on a range's end mustn't seem to come before it.
+  seconds = match timebase {
+    :stamps(_, unit, _) => times.map(time => {
+      doubt = min(timing.rounding(times[0], time) * unit.seconds, 1e-6)
+      (time - times[0]) * unit.seconds + doubt
+    })
+    :steady(rate) => List.filled_by(recording.follows_gap.size, row => F64(row) / rate)
+  }
+
+  is_skipped = find_rows(ranges, seconds, recording.interval)
+  for edit column in recording.columns { leave_out(edit column, is_skipped) }
+  recording
+}
+
+// Two recordings that differ only in the values that are skipped leave the very same readings to
+// be analyzed.
+pub proof fn skipped_values_leave_no_trace(
+  a: Recording,
+  b: Recording,
+  ranges: [Range],
+  timebase: Timebase,
+  times: [F64],
+  column: Int,
+) {
+  require identical(a.interval, b.interval), a.follows_gap == b.follows_gap
+  require 0 <= column < a.columns.size, column < b.columns.size
+  require a.columns[column].readings.size == b.columns[column].readings.size
+  require every row, reading in a.columns[column].readings {
+    is_in_any(ranges, seconds_at(row, timebase, times), a.interval)
+      or identical(reading, b.columns[column].readings[row])
+  }
+
+  claim if after_skips(a, ranges, timebase, times) returns rest_of_a
+      and after_skips(b, ranges, timebase, times) returns rest_of_b {
+    identical(rest_of_a.columns[column].readings, rest_of_b.columns[column].readings)
+  }
+}
+
+fn leave_out(edit column: Column, is_skipped: [Bool]) {
+  require is_skipped.size == column.readings.size
+
+  claim column.readings.size == is_skipped.size
+  claim every row, reading in column.readings {
+    if is_skipped[row] { reading.is_nan() } else { identical(reading, (old column.readings)[row]) }
+  }
+
+  claim column.skipped is some(count)
+    and count + present(column.readings) == present(old column.readings)
+
+  var skipped = 0
+  for row, edit reading in column.readings {
+    if is_skipped[row] and not reading.is_nan() {
+      reading = F64.nan()
+      skipped += 1
+    }
+  }
+
+  column.skipped = skipped
 }

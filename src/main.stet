@@ -8,6 +8,7 @@ import ./analysis { RateUnit, Sensor }
 import ./chart
 import ./numbers
 import ./output
+import ./parsing
 import ./recording { Recording }
 import ./report
 import ./skips
@@ -85,7 +86,7 @@ fn each_whole_line(file: cli.File, handle: fn([u8]) fails recording.Invalid) {
 }
 
 fn read_recording(file: cli.File, options: Options) -> Recording {
-  var reader = recording.Reader.new(recording.Layout {
+  var reader = parsing.Reader.new(parsing.Layout {
     columns: options.columns,
     time_column: options.time,
     time_unit: options.time_unit,

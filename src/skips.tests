@@ -1,4 +1,4 @@
-import ./recording { Layout, parse, refusal, shown }
+import ./parsing { Layout, parse, refusal, shown }
 import ./timebases { Rate }
 import ./timing { Step, Ticks, starts }
 

@@ -1,5 +1,5 @@
 import ./helpers { quoted }
-import ./recording { Layout, parse, refusal, shown }
+import ./parsing { Layout, parse, refusal, shown }
 import ./timebases { Rate }
 
 // Every space, punctuation mark and symbol that Unicode has, and the spaces that have no width.

@@ -1,5 +1,5 @@
 import random
-import ./recording { Layout, parse, refusal, shown }
+import ./parsing { Layout, parse, refusal, shown }
 
 test "a rate beside time stamps is the step to expect of them, in any unit" {
   (unit, seconds) =

@@ -1,4 +1,4 @@
-import ./recording { Layout, parse }
+import ./parsing { Layout, parse }
 import ./time_units { TimeUnit }
 
 // All of these times are in seconds.

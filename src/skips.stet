@@ -80,8 +80,8 @@ spec fn present(readings: [F64]) -> Int { readings.count(reading => not reading.
 spec fn seconds_at(row: Int, timebase: Timebase, times: [F64]) -> F64 {
   match timebase {
     :stamps(_, unit, _) => if 0 <= row < times.size {
-      (times[row] - times[0]) * unit.seconds
-        + min(timing.rounding(times[0], times[row]) * unit.seconds, 1e-6)
+      scale = unit.nanoseconds / 1e9
+      (times[row] - times[0]) * scale + min(timing.rounding(times[0], times[row]) * scale, 1e-6)
     } else {
       F64.nan()
     }
@@ -128,8 +128,8 @@ pub fn after_skips(
   // A row that's on a range's end mustn't seem to come before it.
   seconds = match timebase {
     :stamps(_, unit, _) => times.map(time => {
-      doubt = min(timing.rounding(times[0], time) * unit.seconds, 1e-6)
-      (time - times[0]) * unit.seconds + doubt
+      doubt = min(unit.to_seconds(timing.rounding(times[0], time)), 1e-6)
+      unit.to_seconds(time - times[0]) + doubt
     })
     :steady(rate) => List.filled_by(recording.follows_gap.size, row => F64(row) / rate)
   }

@@ -28,7 +28,7 @@ pub fn time_unit_named_in(name: Str) -> TimeUnit? {
   }
 
   // Seconds may be part of a smaller unit's name, as in `milli_seconds` or `mS`.
-  if units.any(unit => unit.seconds < 1.0) { units.retain(unit => unit is not :s) }
+  if units.any(unit => unit is :ms | :us | :ns) { units.retain(unit => unit is not :s) }
   if units.size > 1 { return none }
   units.first() else TimeUnit.s
 }

@@ -22,14 +22,14 @@ pub fn with_interval_and_gaps(
   }
 
   claim if succeeds and timebase is :stamps(_, unit, none) {
-    has_trusted_gaps(result, Stamps(times, unit.milliseconds))
+    has_trusted_gaps(result, Stamps(times, unit))
   }
 
   // A rate hides no gap that the stamps show, and no number of them gets the file refused.
   claim if timebase is :stamps(_, unit, some(rate)) {
     succeeds
       and identical(result.interval, 1.0 / rate)
-      and timing.marks_the_gaps(result.follows_gap, Stamps(times, unit.milliseconds), 1000.0 / rate)
+      and timing.marks_the_gaps(result.follows_gap, Stamps(times, unit), 1000.0 / rate)
   }
 
   match timebase {
@@ -38,11 +38,10 @@ pub fn with_interval_and_gaps(
       Recording { interval: 1.0 / rate, follows_gap, columns }
     }
     :stamps(_, unit, some(rate)) => {
-      follows_gap = Stamps(times, unit.milliseconds).find_gaps(1000.0 / rate)
+      follows_gap = Stamps(times, unit).find_gaps(1000.0 / rate)
       Recording { interval: 1.0 / rate, follows_gap, columns }
     }
-    :stamps(_, unit, none) =>
-      infer_interval_and_gaps(Stamps(times, unit.milliseconds), unit, columns)
+    :stamps(_, unit, none) => infer_interval_and_gaps(Stamps(times, unit), columns)
   }
 }
 
@@ -60,16 +59,12 @@ spec fn has_trusted_gaps(recording: Recording, stamps: Stamps) -> Bool {
 }
 
 // With no rate to go by, the stamps have to give the usual step, and be regular enough to trust.
-fn infer_interval_and_gaps(
-  stamps: Stamps,
-  unit: TimeUnit,
-  take columns: List<Column>,
-) -> Recording {
+fn infer_interval_and_gaps(stamps: Stamps, take columns: List<Column>) -> Recording {
   claim if succeeds { has_trusted_gaps(result, stamps) }
 
   // Stamps that give a usable step are refused for no other reason.
   claim if fails and stamps.times.size >= 2 {
-    stamps.usual_step().as_read * unit.seconds < 1e-100
+    stamps.usual_step().seconds < 1e-100
       or is_riddled(stamps.find_gaps(stamps.usual_step().milliseconds))
   }
 
@@ -78,8 +73,7 @@ fn infer_interval_and_gaps(
   }
 
   step = stamps.usual_step()
-  interval = step.as_read * unit.seconds
-  if interval < smallest_interval { fail Invalid { reason: "the time steps are too small" } }
+  if step.seconds < smallest_interval { fail Invalid { reason: "the time steps are too small" } }
 
   // With so many, the usual step may itself be a gap, or the pace of a burst.
   follows_gap = stamps.find_gaps(step.milliseconds)
@@ -90,5 +84,5 @@ fn infer_interval_and_gaps(
     }
   }
 
-  Recording { interval, follows_gap, columns }
+  Recording { interval: step.seconds, follows_gap, columns }
 }

@@ -1,5 +1,6 @@
 // Works out from a recording's time stamps how often it was sampled, and where time was lost.
 import math
+import ./time_units { TimeUnit }
 
 // How far a step may be from the usual one. A dropped row makes it 100% longer, and this leaves
 // room for a logger's jitter and for rounded time stamps.
@@ -8,19 +9,17 @@ const jitter = 0.4
 // A float can't hold 0.112, and is only good to a quarter of a microsecond for a Unix time. So if
 // the stamps are whole milliseconds apart, each step is rounded back to that, and is then the very
 // same number in any unit. Other steps get the benefit of the doubt.
-pub type Stamps {
-  pub readonly times: [F64],
-  milliseconds: F64,  // How many there are in the unit of `times`.
-  are_whole: Bool,
-}
+pub type Stamps { pub readonly times: [F64], unit: TimeUnit, are_whole: Bool }
 
-pub fn Stamps.new(times: [F64], milliseconds: F64) -> Stamps {
+pub fn Stamps.new(times: [F64], unit: TimeUnit) -> Stamps {
   are_whole = times.all(time => {
-    elapsed = (time - times[0]) * milliseconds
-    (elapsed - elapsed.round_half_even()).abs() <= rounding(times[0], time) * milliseconds < 0.1
+    elapsed = unit.to_milliseconds(time - times[0])
+    (elapsed - elapsed.round_half_even()).abs()
+      <= unit.to_milliseconds(rounding(times[0], time))
+      < 0.1
   })
 
-  Stamps { times, milliseconds, are_whole }
+  Stamps { times, unit, are_whole }
 }
 
 // The most that floats can add to the time between two stamps, or take from it.
@@ -30,18 +29,24 @@ pub fn rounding(earlier: F64, later: F64) -> F64 {
 }
 
 fn Stamps.in_milliseconds(self, step: F64) -> F64 {
-  if @are_whole { (step * @milliseconds).round_half_even() } else { step * @milliseconds }
+  milliseconds = @unit.to_milliseconds(step)
+  if @are_whole { milliseconds.round_half_even() } else { milliseconds }
 }
 
 // How many milliseconds a step between these rows may seem past an edge that it's exactly on. The
 // step has its rounding, and the edge up to 1.6 times as much. The rest is for the arithmetic.
 fn Stamps.doubt(self, first: Int, last: Int, usual: F64) -> F64 {
   1e-9 * usual
-    + if @are_whole { 0.0 } else { 2.6 * rounding(@times[first], @times[last]) * @milliseconds }
+    + if @are_whole {
+      0.0
+    } else {
+      @unit.to_milliseconds(2.6 * rounding(@times[first], @times[last]))
+    }
 }
 
-// The rate comes from the step `as_read`, in the stamps' unit, and the gaps from `milliseconds`.
-pub data UsualStep { as_read: F64, milliseconds: F64 }
+// One duration, measured in two ways. The rate comes from `seconds`, which goes by the steps as
+// they were read. Gaps come from `milliseconds`, which goes by the steps once they're rounded back.
+pub data UsualStep { seconds: F64, milliseconds: F64 }
 
 // The mean of the ordinary steps. The median alone is wrong for rounded time stamps: at 400 Hz,
 // with whole milliseconds, it's 2 or 3 and never 2.5.
@@ -55,9 +60,9 @@ pub fn Stamps.usual_step(self) -> UsualStep {
   // This stops short of a factor of 2, which is a dropped row, however large the stamps are.
   doubt = min(@doubt(0, steps.size, median), 0.1 * median)
   steps.retain(step => median / 1.6 - doubt <= @in_milliseconds(step) <= median * 1.6 + doubt)
-  as_read = math.sum(steps) / F64(steps.size)
+  seconds = @unit.to_seconds(math.sum(steps) / F64(steps.size))
   for edit step in steps { step = @in_milliseconds(step) }
-  UsualStep { as_read, milliseconds: math.sum(steps) / F64(steps.size) }
+  UsualStep { seconds, milliseconds: math.sum(steps) / F64(steps.size) }
 }
 
 // Whether the rows that are marked are just those that come more than 40% of `usual` early or late,

@@ -1,15 +1,8 @@
 import ./parsing { Layout, parse }
-import ./time_units { TimeUnit }
 
-// All of these times are in seconds.
-fn usual_interval(times: [F64]) -> F64 { Stamps(times, 1e3).usual_step().as_read }
-
-fn find_gaps(times: [F64], interval: F64) -> List<Bool> {
-  Stamps(times, 1e3).find_gaps(1e3 * interval)
-}
-
+// The rows that follow a gap, going by the usual step of these times in seconds.
 fn gap_rows(times: [F64]) -> List<Int> {
-  stamps = Stamps(times, 1e3)
+  stamps = Stamps(times, :s)
   var rows = List<Int>()
   for row, follows_gap in stamps.find_gaps(stamps.usual_step().milliseconds) {
     if follows_gap { rows.push(row) }
@@ -20,13 +13,13 @@ fn gap_rows(times: [F64]) -> List<Int> {
 
 test "one dropped row is a gap, and so is a long pause" {
   times = [0.0, 0.5, 1.0, 2.0, 2.5, 3.0, 9000.0, 9000.5]
-  expect usual_interval(times) == 0.5
+  expect Stamps(times, :s).usual_step().seconds == 0.5
   expect gap_rows(times) == [3, 6]
 }
 
 test "rounded time stamps make no gaps, and hide none" {
   times = [0.0, 2.0, 5.0, 7.0, 10.0, 12.0, 15.0, 20.0, 22.0, 25.0]
-  expect usual_interval(times) == 2.5
+  expect Stamps(times, :s).usual_step().seconds == 2.5
   expect gap_rows(times) == [7]
 }
 
@@ -34,22 +27,22 @@ test "where most steps lost a row, no run mixes the two spacings" {
   expect gap_rows([0.0, 2.0, 4.0, 5.0, 7.0, 9.0]) == [3]
 }
 
-// Steps of 1,000, but for one that's `off` longer and one that's `off` shorter.
+// Steps of 1,000 s, or 1e6 ms, but for one that's `off` longer and one that's `off` shorter.
 fn times_with_steps_off_by(off: F64) -> List<F64> {
   List.filled_by(9, row => 1000.0 * F64(row) + if 3 <= row < 6 { off } else { 0.0 })
 }
 
 test "a step is a gap if it's more than 40% off, either way" {
-  expect find_gaps(times_with_steps_off_by(400.0), 1000.0) == [false; 9]
-  expect find_gaps(times_with_steps_off_by(400.001), 1000.0)
+  expect Stamps(times_with_steps_off_by(400.0), :s).find_gaps(1e6) == [false; 9]
+  expect Stamps(times_with_steps_off_by(400.001), :s).find_gaps(1e6)
     == [false, false, false, true, false, false, true, false, false]
 }
 
 test "the usual step is the mean of those within a factor of 1.6 of the median" {
-  expect usual_interval([0.0, 1000.0, 2000.0, 3000.0, 4599.0]) == 1149.75
-  expect usual_interval([0.0, 1000.0, 2000.0, 3000.0, 4601.0]) == 1000.0
-  expect usual_interval([0.0, 1000.0, 2000.0, 3000.0, 3626.0]) == 906.5
-  expect usual_interval([0.0, 1000.0, 2000.0, 3000.0, 3624.0]) == 1000.0
+  expect Stamps([0.0, 1000.0, 2000.0, 3000.0, 4599.0], :s).usual_step().seconds == 1149.75
+  expect Stamps([0.0, 1000.0, 2000.0, 3000.0, 4601.0], :s).usual_step().seconds == 1000.0
+  expect Stamps([0.0, 1000.0, 2000.0, 3000.0, 3626.0], :s).usual_step().seconds == 906.5
+  expect Stamps([0.0, 1000.0, 2000.0, 3000.0, 3624.0], :s).usual_step().seconds == 1000.0
 }
 
 // How late a time stamp is, in hundredths of the interval.
@@ -106,7 +99,7 @@ pub table Ticks | unit: TimeUnit | power: Int {
   fine_hours    | :h             | -7
 }
 
-pub fn Ticks.seconds(self) -> F64 { @unit.seconds * 10.0.powi(@power) }
+pub fn Ticks.seconds(self) -> F64 { @unit.nanoseconds / 1e9 * 10.0.powi(@power) }
 
 // The first stamp is `late` ticks after `start`, which is in seconds.
 pub fn Ticks.file(self, start: F64, late: Int, steps: [Int]) -> Text {

@@ -1,7 +1,7 @@
 // The stretches of time that the user leaves out, such as a warm-up or a bump.
 import ./recording { Column, Recording }
+import ./rounding
 import ./timebases { Timebase }
-import ./timing
 
 // Seconds from a file's first row, up to but not including `to`. That's infinite if it has no end.
 pub data Range { from: F64, to: F64 } where 0.0 <= from < to
@@ -24,9 +24,8 @@ pub Range is FromText {
   }
 }
 
-// A row that's within a hundredth of a step of a range's end counts as on it. The last digit keeps
-// rounding from losing one that's exactly so far off, as a stamp that's 1 ms early at 10 Hz is.
-const nearness = 0.010_000_01
+// A row that's within a hundredth of a step of a range's end counts as on it.
+const nearness = 0.01 + rounding.skip_end_share
 
 // Whether a row at this time is on or after the start of a range, and neither on nor after its end.
 spec fn is_in_any(ranges: [Range], time: F64, interval: F64) -> Bool {
@@ -81,7 +80,8 @@ spec fn seconds_at(row: Int, timebase: Timebase, times: [F64]) -> F64 {
   match timebase {
     :stamps(_, unit, _) => if 0 <= row < times.size {
       scale = unit.nanoseconds / 1e9
-      (times[row] - times[0]) * scale + min(timing.rounding(times[0], times[row]) * scale, 1e-6)
+      (times[row] - times[0]) * scale
+        + min(rounding.most_between(times[0], times[row]) * scale, 1e-6)
     } else {
       F64.nan()
     }
@@ -125,12 +125,10 @@ pub fn after_skips(
 
   if ranges.is_empty() { return recording }
 
-  // A row that's on a range's end mustn't seem to come before it.
   seconds = match timebase {
-    :stamps(_, unit, _) => times.map(time => {
-      doubt = min(unit.to_seconds(timing.rounding(times[0], time)), 1e-6)
-      unit.to_seconds(time - times[0]) + doubt
-    })
+    :stamps(_, unit, _) => times.map(
+      time => unit.to_seconds(time - times[0]) + rounding.skip_allowance(times[0], time, unit)
+    )
     :steady(rate) => List.filled_by(recording.follows_gap.size, row => F64(row) / rate)
   }
 

@@ -1,31 +1,19 @@
 // Works out from a recording's time stamps how often it was sampled, and where time was lost.
 import math
+import ./rounding
 import ./time_units { TimeUnit }
 
 // How far a step may be from the usual one. A dropped row makes it 100% longer, and this leaves
 // room for a logger's jitter and for rounded time stamps.
 const jitter = 0.4
 
-// A float can't hold 0.112, and is only good to a quarter of a microsecond for a Unix time. So if
-// the stamps are whole milliseconds apart, each step is rounded back to that, and is then the very
-// same number in any unit. Other steps get the benefit of the doubt.
+// If the stamps are whole milliseconds apart, each step is rounded back to that, and is then the
+// very same number in any unit. Other steps get an allowance for rounding.
 pub type Stamps { pub readonly times: [F64], unit: TimeUnit, are_whole: Bool }
 
 pub fn Stamps.new(times: [F64], unit: TimeUnit) -> Stamps {
-  are_whole = times.all(time => {
-    elapsed = unit.to_milliseconds(time - times[0])
-    (elapsed - elapsed.round_half_even()).abs()
-      <= unit.to_milliseconds(rounding(times[0], time))
-      < 0.1
-  })
-
+  are_whole = times.all(time => rounding.are_whole_milliseconds_apart(times[0], time, unit))
   Stamps { times, unit, are_whole }
-}
-
-// The most that floats can add to the time between two stamps, or take from it.
-pub fn rounding(earlier: F64, later: F64) -> F64 {
-  largest = max(earlier.abs(), later.abs())
-  F64.from_bits(largest.bits() + 1) - largest + 4.0 * F64.epsilon() * (later - earlier)
 }
 
 fn Stamps.in_milliseconds(self, step: F64) -> F64 {
@@ -33,15 +21,10 @@ fn Stamps.in_milliseconds(self, step: F64) -> F64 {
   if @are_whole { milliseconds.round_half_even() } else { milliseconds }
 }
 
-// How many milliseconds a step between these rows may seem past an edge that it's exactly on. The
-// step has its rounding, and the edge up to 1.6 times as much. The rest is for the arithmetic.
-fn Stamps.doubt(self, first: Int, last: Int, usual: F64) -> F64 {
-  1e-9 * usual
-    + if @are_whole {
-      0.0
-    } else {
-      @unit.to_milliseconds(2.6 * rounding(@times[first], @times[last]))
-    }
+// How many milliseconds past an edge a step between these rows may be, and still count as on it.
+fn Stamps.allowance(self, first: Int, last: Int, usual: F64) -> F64 {
+  rounding.arithmetic_share * usual
+    + if @are_whole { 0.0 } else { rounding.step_allowance(@times[first], @times[last], @unit) }
 }
 
 // One duration, measured in two ways. The rate comes from `seconds`, which goes by the steps as
@@ -57,9 +40,10 @@ pub fn Stamps.usual_step(self) -> UsualStep {
   steps.sort_by(step => step)
   median = @in_milliseconds(steps[(steps.size - 1) / 2])
 
-  // This stops short of a factor of 2, which is a dropped row, however large the stamps are.
-  doubt = min(@doubt(0, steps.size, median), 0.1 * median)
-  steps.retain(step => median / 1.6 - doubt <= @in_milliseconds(step) <= median * 1.6 + doubt)
+  allowance = min(@allowance(0, steps.size, median), rounding.most_median_share * median)
+  steps.retain(
+    step => median / 1.6 - allowance <= @in_milliseconds(step) <= median * 1.6 + allowance
+  )
   seconds = @unit.to_seconds(math.sum(steps) / F64(steps.size))
   for edit step in steps { step = @in_milliseconds(step) }
   UsualStep { seconds, milliseconds: math.sum(steps) / F64(steps.size) }
@@ -75,7 +59,7 @@ pub spec fn marks_the_gaps(follows_gap: [Bool], stamps: Stamps, usual: F64) -> B
       off = (stamps.in_milliseconds(stamps.times[row] - stamps.times[row - 1]) - usual).abs()
       follows_gap[row]
         == not (off <= 0.4 * usual
-          or (off <= 0.5 * usual and off <= 0.4 * usual + stamps.doubt(row - 1, row, usual)))
+          or (off <= 0.5 * usual and off <= 0.4 * usual + stamps.allowance(row - 1, row, usual)))
     }
   }
 }
@@ -91,5 +75,6 @@ pub fn Stamps.find_gaps(self, usual: F64) -> List<Bool> {
 fn Stamps.is_gap(self, row: Int, usual: F64) -> Bool {
   off = (@in_milliseconds(@times[row] - @times[row - 1]) - usual).abs()
   if off <= jitter * usual { return false }
-  not (off <= 0.5 * usual and off <= jitter * usual + @doubt(row - 1, row, usual))
+  not (off <= rounding.always_a_gap_share * usual
+    and off <= jitter * usual + @allowance(row - 1, row, usual))
 }

@@ -25,7 +25,7 @@ fn expect_modeled_row(
   kind: Textbook,
   white: Row,
   points: [Row],
-  is_stuck: Bool,
+  never_changes: Bool,
   has_streaks: Bool,
 ) {
   start = white.number("from_s") else 1.0
@@ -49,7 +49,7 @@ fn expect_modeled_row(
   limit = row.known("limit")
   top = row.number("high") else row.number("at_most")
   expect row.get("verdict")
-    == if is_stuck or (row.number("low") is some(low) and low > limit) {
+    == if never_changes or (row.number("low") is some(low) and low > limit) {
       "fail"
     } else if top is some(most) and most <= limit and not has_streaks {
       "pass"
@@ -104,9 +104,9 @@ pub fn expect_agreement(files: Str, limits: Str) {
     expect_shown(cell[..cell.size - 1].join(" "), row, kind)
 
     own_points = points.filter(point => point.get("sensor") == name)
-    is_stuck = section.has("The readings never change.")
+    never_changes = section.has("The readings never change.")
     has_streaks = section[1].starts_with("It may be stuck")
-    expect_modeled_row(row, kind, rows[i - i % 3], own_points, is_stuck, has_streaks)
+    expect_modeled_row(row, kind, rows[i - i % 3], own_points, never_changes, has_streaks)
 
     expect list.stderr.contains("allan: {name} may be stuck") == has_streaks
     expect picture.cell(name, picture.text(name).number("x")).has(section[1]) == has_streaks

@@ -129,11 +129,12 @@ fn with_units_and_band(
   }
 }
 
-// Whether the readings never change between gaps, as when a sensor has failed.
-pub fn Sensor.is_stuck(self) -> Bool { @points.first()?.deviation == 0.0 }
+// Whether the readings never change between gaps. Such a sensor is dead, and fails every limit.
+pub fn Sensor.never_changes(self) -> Bool { @points.first()?.deviation == 0.0 }
 
-// Whether more than 1 in 100 of the readings are in streaks, which make the curve too low.
-pub fn Sensor.may_be_stuck(self) -> Bool { 100 * @in_streaks > @readings }
+// Whether more than 1 in 100 of the readings are in streaks. Those make the curve too low, so they
+// hold back a pass, but they fail no sensor.
+pub fn Sensor.has_too_many_streaks(self) -> Bool { 100 * @in_streaks > @readings }
 
 // The point that's surest to be low. The lowest one is often just a dip in the scatter of the tail.
 //

@@ -21,11 +21,11 @@ test "a point of zero is left out, and the curve isn't drawn across it" {
   expect not picture.contains("NaN") and not picture.contains("inf")
 }
 
-test "a stuck sensor alone can't be plotted" {
+test "a sensor that never changes can't be plotted alone" {
   expect svg([simulated(Noise {}, 100, 1)]) fails NothingToPlot {}
 }
 
-test "the legend says why a stuck sensor has no curve" {
+test "the legend says why a sensor that never changes has no curve" {
   expect svg([white_sensor(1), simulated(Noise {}, 100, 2)]).count(">the readings never change<")
     == 1
 }

@@ -24,7 +24,7 @@ fn room_for_limits(limits: Limits) -> F64 {
 }
 
 fn height_of_row(sensor: Sensor, limits: Limits) -> F64 {
-  extra_lines = wrapped(sensor.name).size - if sensor.may_be_stuck() { 0 } else { 1 }
+  extra_lines = wrapped(sensor.name).size - if sensor.has_too_many_streaks() { 0 } else { 1 }
   row_height + max(line_height * F64(extra_lines), room_for_limits(limits))
 }
 
@@ -77,7 +77,7 @@ fn legend_row(sensor: Sensor, color: Str, y: F64) -> Html {
 
 // It goes under the sensor's name and counts.
 fn drawn_warning(sensor: Sensor, y: F64) -> Html {
-  warning = report.streak_warning(sensor) else return ""
+  warning = report.streak_note(sensor) else return ""
   baseline = y + 19.0 + line_height * F64(wrapped(sensor.name).size + 1)
   "<text x='{px(name_left)}' y='{px(baseline)}' font-size='{px(detail_size(warning))}' fill='{verdict_color(:unsure)}'>{warning}</text>\n"
 }
@@ -104,7 +104,7 @@ table verdict_color(verdict: verdicts.Verdict) -> Str {
 fn findings(sensor: Sensor) -> List<Cell> {
   best = sensor.best_point() else return [Cell { main: "too few pairs for any point" }]
   stuck = Cell { main: "the readings never change" }
-  if sensor.is_stuck() and not sensor.points.any(is_drawable) { return [stuck] }
+  if sensor.never_changes() and not sensor.points.any(is_drawable) { return [stuck] }
   var cells = Kind.all.map(kind => match noise.evidence(sensor.points, kind) {
     :figure(figure) => Cell {
       main: report.quote(figure),
@@ -115,7 +115,7 @@ fn findings(sensor: Sensor) -> List<Cell> {
   })
 
   // Changes that are too small to square can still add up to a curve, whose ceilings are reported.
-  if sensor.is_stuck() { return cells + [stuck] }
+  if sensor.never_changes() { return cells + [stuck] }
 
   outlook = if sensor.rises_after(best) { "" } else { " or more" }
   cells.push(Cell {

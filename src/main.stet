@@ -143,10 +143,8 @@ fn write_judged<E>(
 // The list has no room for a warning, so that goes to standard error.
 fn figures_with_warnings(sensors: [Sensor], limits: Limits) -> Text {
   for sensor in sensors {
-    if not sensor.may_be_stuck() { continue }
-    name = system.unquoted_line(sensor.name)
-    count = system.unquoted_line(sensor.in_streaks.with_commas())
-    Log.line("allan: {name} may be stuck or too coarse: {count} readings are in streaks")
+    warning = report.streak_warning(sensor, sensor.name) else continue
+    Log.line("allan: {system.unquoted_line(warning)}")
   }
 
   report.figures_csv(sensors, limits)

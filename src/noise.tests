@@ -113,7 +113,7 @@ test "a later dip costs white noise and bias instability nothing" {
   expect kinds(ideal(tau => if tau <= 100.0 { tau.pow(kind.slope) } else { 1e-3 / tau })) == [kind]
 }
 
-test "a stuck sensor gives no figure" { expect kinds(ideal(_ => 0.0)).is_empty() }
+test "a sensor that never changes gives no figure" { expect kinds(ideal(_ => 0.0)).is_empty() }
 
 // The three are far enough apart that each has a stretch of its own, which takes a long recording.
 // Each stretch has a little of its neighbors' noise in it, so the figures may read 20% high.

@@ -99,14 +99,18 @@ pub fn extent(sensor: Sensor) -> Text {
   "{readings} at {rate} Hz, {sensor.gaps.with_noun("gap", "gaps")}{skipped}"
 }
 
-pub fn streak_warning(sensor: Sensor) -> Text? {
-  if not sensor.may_be_stuck() { return none }
-  "It may be stuck or too coarse: {sensor.in_streaks.with_commas()} readings are in streaks."
+// The warning as a sentence about `subject`, with no period. It's none if there's no need for one.
+pub fn streak_warning(sensor: Sensor, subject: Str) -> Text? {
+  if not sensor.has_too_many_streaks() { return none }
+  "{subject} may be stuck or too coarse: {sensor.in_streaks.with_commas()} readings are in streaks"
 }
+
+// The same, for a place under the sensor's name.
+pub fn streak_note(sensor: Sensor) -> Text? { "{try streak_warning(sensor, "It")}." }
 
 fn section(sensor: Sensor) -> Text {
   var heading = "{printf.replace_control_chars(sensor.name)}: {extent(sensor)}\n"
-  if streak_warning(sensor) is some(warning) { heading.add("{warning}\n") }
+  if streak_note(sensor) is some(note) { heading.add("{note}\n") }
   best = sensor.best_point() else return "{heading}\nNo averaging time has enough pairs.\n"
   outlook = if sensor.rises_after(best) {
     "Longer averages get worse."
@@ -115,7 +119,7 @@ fn section(sensor: Sensor) -> Text {
   }
 
   lowest = "{significant(best.tau, 3)} s, where the deviation is {measured(best.deviation, 3)} °/h"
-  advice = if sensor.is_stuck() {
+  advice = if sensor.never_changes() {
     "The readings never change.\n"
   } else {
     "Averaging helps up to about {lowest}.\n{outlook}\n"

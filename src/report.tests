@@ -53,11 +53,11 @@ test "averaging never helps a random walk, whatever its scatter" {
   }
 }
 
-test "a stuck sensor gets no advice on averaging" {
+test "a sensor that never changes gets no advice on averaging" {
   expect text([simulated(Noise {}, 100, 1)]).ends_with("not seen\n\nThe readings never change.\n")
 }
 
-test "one deviation of zero doesn't make a sensor stuck" {
+test "one deviation of zero doesn't mean that the readings never change" {
   var sensor = stepped()
   sensor.points[1] = analysis.Point { ..sensor.points[1], deviation: 0.0, low: 0.0, high: 0.0 }
   expect not text([sensor]).contains("never change")

@@ -56,10 +56,10 @@ pub fn judge(sensor: Sensor, kind: Kind, limit: Limit) -> Verdict {
       and is_shown_within(sensor.points, kind, limit)
   }
 
-  if sensor.is_stuck() { return :failed }
+  if sensor.never_changes() { return :failed }
   match noise.evidence(sensor.points, kind) {
     :figure(figure) if figure.low > limit => :failed
-    _ if sensor.may_be_stuck() => :unsure
+    _ if sensor.has_too_many_streaks() => :unsure
     :figure(figure) if figure.high <= limit => :passed
     :ceiling(ceiling) if ceiling <= limit => :passed
     else => :unsure

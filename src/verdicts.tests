@@ -19,23 +19,23 @@ test "a ceiling passes at the limit, and never fails" {
     == [:unsure, :unsure, :passed]
 }
 
-test "whatever the limit, a stuck sensor fails and one with no evidence is unsure" {
+test "whatever the limit, a sensor that never changes fails and one with no evidence is unsure" {
   (kind, limit) = (each(Kind.all), each(5e-324, 1.0, F64.max_value()))
   expect judge(simulated(Noise {}, 1000, 1), kind, limit) is :failed
 
-  // These have no point, no point from 1 s on, and too few readings to be called stuck.
+  // These have no point, no point from 1 s on, and too few readings to show that they never change.
   for (white, rows) in [(0.5, 5), (0.5, 30), (0.0, 5)] {
     expect judge(simulated(Noise { white }, rows, 1), kind, limit) is :unsure
   }
 }
 
 test "the exit code is that of the worst verdict, wherever it is" {
-  (good, brief, stuck) = (stepped(), simulated(Noise {}, 5, 1), simulated(Noise {}, 100, 1))
+  (good, brief, dead) = (stepped(), simulated(Noise {}, 5, 1), simulated(Noise {}, 100, 1))
   loose = Limits { max_walk: 1000.0 }
   expect exit_code([good, good], loose) == 0
   expect exit_code([good, brief, good], loose) == 4
-  expect exit_code([brief, stuck], loose) == 3 and exit_code([stuck, brief, good], loose) == 3
+  expect exit_code([brief, dead], loose) == 3 and exit_code([dead, brief, good], loose) == 3
   expect exit_code([good], Limits { ..loose, max_bias: 5.0 }) == 4
   expect exit_code([good], Limits { max_white: 0.1, max_bias: 5.0, max_walk: 1000.0 }) == 3
-  expect exit_code([brief, stuck], Limits {}) == 0
+  expect exit_code([brief, dead], Limits {}) == 0
 }

@@ -51,7 +51,7 @@ test "each sensor gets its own verdicts, and any fail exits with 3" with scenari
   })
 }
 
-test "a stuck sensor fails, and one with no points is unsure" with scenarios {
+test "a sensor that never changes fails, and one with no points is unsure" with scenarios {
   with_lot(() => {
     expect run_command("figures c.csv --unit deg/h --max-bias 5") == CommandResult {
       exit_code: 3,
@@ -144,7 +144,8 @@ test "the list, the report and the plot agree with each other, and with a model"
   })
 }
 
-test "the list, the report and the plot agree on stuck, short and filtered sensors" with scenarios {
+test "the list, the report and the plot agree on unchanging, short and filtered sensors"
+    with scenarios {
   files = each("a.csv c.csv --unit deg/h", "b.csv --rate 1", "d.csv --rate 10", "d.csv --rate 1000")
   limits = each(
     "--max-white 0.2 --max-bias 12 --max-walk 400",

@@ -103,7 +103,7 @@ test "figures and verdicts come from the readings that remain after a skip" with
   })
 }
 
-test "after a skip, a sensor fails if what remains is stuck, and is unsure if nothing does"
+test "after a skip, a sensor fails if what remains never changes, and is unsure if nothing remains"
     with scenarios {
   stuck =
     "0,-14 1,3 2,19 3,23 4,18 5,1 6,7 7,7 8,7 9,7 10,7 11,7 12,7 13,7 14,7 15,7 16,7 17,7 18,7 19,7"

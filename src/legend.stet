@@ -2,7 +2,6 @@
 part of chart
 
 const legend_top = bottom + 84.0
-const row_height = 42.0
 const first_column = 430.0
 const column_width = 138.0
 
@@ -11,21 +10,33 @@ const name_left = left + 30.0
 const name_width = first_column - name_left - 8.0
 const line_height = 15.0
 
-fn legend_bottom(sensors: [Sensor], limits: Limits) -> F64 {
-  legend_top
-    + 34.0
-    + room_for_limits(limits)
-    + sensors.map(sensor => height_of_row(sensor, limits)).sum()
+// A row's lines of text are counted from 0. A finding takes two, and its verdict goes under those.
+const verdict_line = 2
+
+fn baseline(row_top: F64, line: Int) -> F64 { row_top + 19.0 + line_height * F64(line) }
+
+// The name comes first, then a line of counts, and then any warning.
+fn warning_line(sensor: Sensor) -> Int { wrapped(sensor.name).size + 1 }
+
+// A row ends a little below the last line of its longest column.
+fn height_of_row(sensor: Sensor, limits: Limits) -> F64 {
+  name_lines = warning_line(sensor) + if sensor.has_too_many_streaks() { 1 } else { 0 }
+  finding_lines = verdict_line + lines_for_limits(limits)
+  baseline(0.0, max(name_lines, finding_lines) - 1) + 8.0
 }
 
 // Limits add a line to the headings, and one to each row for its verdicts.
-fn room_for_limits(limits: Limits) -> F64 {
-  if limits == Limits {} { 0.0 } else { line_height }
+fn lines_for_limits(limits: Limits) -> Int {
+  if limits == Limits {} { 0 } else { 1 }
 }
 
-fn height_of_row(sensor: Sensor, limits: Limits) -> F64 {
-  extra_lines = wrapped(sensor.name).size - if sensor.has_too_many_streaks() { 0 } else { 1 }
-  row_height + max(line_height * F64(extra_lines), room_for_limits(limits))
+fn first_row_top(limits: Limits) -> F64 {
+  legend_top + 10.0 + line_height * F64(lines_for_limits(limits))
+}
+
+// This leaves room for the note under the rows.
+fn legend_bottom(sensors: [Sensor], limits: Limits) -> F64 {
+  first_row_top(limits) + sensors.map(sensor => height_of_row(sensor, limits)).sum() + 24.0
 }
 
 fn legend(sensors: [Sensor], limits: Limits) -> Html {
@@ -44,10 +55,10 @@ fn legend(sensors: [Sensor], limits: Limits) -> Html {
     )
   }
 
-  var y = legend_top + 10.0 + room_for_limits(limits)
+  var y = first_row_top(limits)
   for i, sensor in sensors {
     parts.push(legend_row(sensor, color_of(i), y))
-    parts.push(drawn_verdicts(sensor, limits, y + 19.0 + 2.0 * line_height))
+    parts.push(drawn_verdicts(sensor, limits, y))
     y += height_of_row(sensor, limits)
   }
 
@@ -75,20 +86,18 @@ fn legend_row(sensor: Sensor, color: Str, y: F64) -> Html {
     """
 }
 
-// It goes under the sensor's name and counts.
 fn drawn_warning(sensor: Sensor, y: F64) -> Html {
   warning = report.streak_note(sensor) else return ""
-  baseline = y + 19.0 + line_height * F64(wrapped(sensor.name).size + 1)
-  "<text x='{px(name_left)}' y='{px(baseline)}' font-size='{px(detail_size(warning))}' fill='{verdict_color(:unsure)}'>{warning}</text>\n"
+  "<text x='{px(name_left)}' y='{px(baseline(y, warning_line(sensor)))}' font-size='{px(detail_size(warning))}' fill='{verdict_color(:unsure)}'>{warning}</text>\n"
 }
 
-fn drawn_verdicts(sensor: Sensor, limits: Limits, baseline: F64) -> Html {
+fn drawn_verdicts(sensor: Sensor, limits: Limits, y: F64) -> Html {
   var parts = List<Html>()
   for column, kind in Kind.all {
     limit = limits.on(kind) else continue
     verdict = verdicts.judge(sensor, kind, limit)
     parts.push(
-      "<text x='{px(column_left(column))}' y='{px(baseline)}' font-weight='bold' fill='{verdict_color(verdict)}'>{verdict.word}</text>\n"
+      "<text x='{px(column_left(column))}' y='{px(baseline(y, verdict_line))}' font-weight='bold' fill='{verdict_color(verdict)}'>{verdict.word}</text>\n"
     )
   }
 
@@ -103,27 +112,32 @@ table verdict_color(verdict: verdicts.Verdict) -> Str {
 
 fn findings(sensor: Sensor) -> List<Cell> {
   best = sensor.best_point() else return [Cell { main: "too few pairs for any point" }]
-  stuck = Cell { main: "the readings never change" }
-  if sensor.never_changes() and not sensor.points.any(is_drawable) { return [stuck] }
-  var cells = Kind.all.map(kind => match noise.evidence(sensor.points, kind) {
+
+  // A sensor with no curve shows no noise, so its advice moves to the first column. One that seems
+  // never to change may still have a curve, since changes that are too small to square add up.
+  var cells = List<Cell>()
+  if sensor.points.any(is_drawable) { cells = Kind.all.map(kind => noise_cell(sensor, kind)) }
+  cells + [advice_cell(sensor, best)]
+}
+
+fn noise_cell(sensor: Sensor, kind: Kind) -> Cell {
+  match noise.evidence(sensor.points, kind) {
     :figure(figure) => Cell {
       main: report.quote(figure),
       detail: "{report.stretch_times(sensor, figure)}, {scatter(figure)}",
     }
     :ceiling(ceiling) => Cell { main: "not seen", detail: report.at_most(ceiling, kind) }
     :missing => Cell { main: "not seen" }
-  })
+  }
+}
 
-  // Changes that are too small to square can still add up to a curve, whose ceilings are reported.
-  if sensor.never_changes() { return cells + [stuck] }
-
+fn advice_cell(sensor: Sensor, best: Point) -> Cell {
+  if sensor.never_changes() { return Cell { main: "the readings never change" } }
   outlook = if sensor.rises_after(best) { "" } else { " or more" }
-  cells.push(Cell {
+  Cell {
     main: "{significant(best.tau, 3)} s{outlook}",
     detail: "down to {measured(best.deviation, 3)} °/h",
-  })
-
-  cells
+  }
 }
 
 fn scatter(figure: Figure) -> Text {
@@ -131,13 +145,12 @@ fn scatter(figure: Figure) -> Text {
 }
 
 fn drawn_cell(lines: [Text], detail: Str, x: F64, y: F64, color: Str) -> Html {
-  var parts = List<Html>(), baseline = y + 19.0
-  for line in lines {
-    parts.push("<text x='{px(x)}' y='{px(baseline)}' fill='{color}'>{line}</text>\n")
-    baseline += line_height
+  var parts = List<Html>()
+  for i, line in lines {
+    parts.push("<text x='{px(x)}' y='{px(baseline(y, i))}' fill='{color}'>{line}</text>\n")
   }
 
-  "{parts}<text x='{px(x)}' y='{px(baseline)}' font-size='{px(detail_size(detail))}' fill='#666'>{detail}</text>\n"
+  "{parts}<text x='{px(x)}' y='{px(baseline(y, lines.size))}' font-size='{px(detail_size(detail))}' fill='#666'>{detail}</text>\n"
 }
 
 // Only the lines under a sensor's name can be long. At full size, 58 characters of those fit before

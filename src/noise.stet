@@ -144,17 +144,21 @@ fn start_at_one_second(points: [Point]) -> Size {
   last_early + 1
 }
 
-// Whether a later point shows that a figure is far too high to be a random walk.
-spec fn is_ruled_out(figure: Figure, points: [Point]) -> Bool {
+// Whether a later point shows that a figure is far too high to be a random walk. The claims
+// have this, so that a slip in `rules_out_as_cycle` doesn't change them too.
+spec fn is_ruled_out_as_cycle(figure: Figure, points: [Point]) -> Bool {
   figure.kind is :walk and any i in figure.stretch.last + 1..points.size {
     points[i].deviation > 0.0 and figure.low > 2.0 * read_through(points[i], :walk)
   }
 }
 
 // Whether the earliest rising stretch from `start` on gives such a figure.
-spec fn has_false_walk(points: [Point], start: Size) -> Bool {
+spec fn first_rise_is_ruled_out_as_cycle(points: [Point], start: Size) -> Bool {
   find_stretch(points, start, :walk) is some(stretch)
-    and is_ruled_out(read_figure(points[stretch.first..stretch.last + 1], stretch, :walk), points)
+    and is_ruled_out_as_cycle(
+      read_figure(points[stretch.first..stretch.last + 1], stretch, :walk),
+      points,
+    )
 }
 
 pub fn figures(points: [Point]) -> List<Figure> {
@@ -167,7 +171,7 @@ pub fn figures(points: [Point]) -> List<Figure> {
     is_earliest(points, start_for(figure.kind, result, points), figure.stretch, figure.kind)
   }
 
-  claim every figure in result { not is_ruled_out(figure, points) }
+  claim every figure in result { not is_ruled_out_as_cycle(figure, points) }
 
   // Without white noise to show where a filter's rise ends, nothing is read from before 1 s.
   claim if every figure in result { figure.kind is not :white } {
@@ -182,7 +186,8 @@ pub fn figures(points: [Point]) -> List<Figure> {
   claim every kind: Kind {
     (any figure in result { figure.kind == kind })
       or none_begins(points, start_for(kind, result, points), points.size, kind)
-      or (kind is :walk and has_false_walk(points, start_for(kind, result, points)))
+      or (kind is :walk
+        and first_rise_is_ruled_out_as_cycle(points, start_for(kind, result, points)))
   }
 
   // A rise or a shelf before the white noise comes from the sensor's filter, and isn't drift. With
@@ -195,7 +200,7 @@ pub fn figures(points: [Point]) -> List<Figure> {
     earliest = if kind is :white { white } else { find_stretch(points, settled, kind) }
     stretch = earliest else continue
     figure = read_figure(points[stretch.first..stretch.last + 1], stretch, kind)
-    if not may_be_a_cycle(figure, points) { found.push(figure) }
+    if not rules_out_as_cycle(points, figure) { found.push(figure) }
   }
 
   found
@@ -203,10 +208,10 @@ pub fn figures(points: [Point]) -> List<Figure> {
 
 // A slow cycle rises as a random walk does, but then falls back. The factor leaves room for
 // scatter.
-fn may_be_a_cycle(figure: Figure, points: [Point]) -> Bool {
+fn rules_out_as_cycle(points: [Point], figure: Figure) -> Bool {
   require figure.stretch.last < points.size
 
-  claim result == is_ruled_out(figure, points)
+  claim result == is_ruled_out_as_cycle(figure, points)
 
   figure.kind is :walk
     and points[figure.stretch.last + 1..].any(

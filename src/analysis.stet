@@ -140,9 +140,9 @@ pub fn Sensor.has_too_many_streaks(self) -> Bool { 100 * @in_streaks > @readings
 //
 // A sensor's filter makes its curve start low, which says nothing for short averages. So nothing
 // before the white noise counts, and if the curve ever falls, only a point that it has fallen to.
+// With no white noise, points before 1 s count here, though drift isn't sought among them.
 pub fn Sensor.best_point(self) -> Point? {
-  white = noise.figures(@points).first_where(figure => figure.kind is :white)
-  points = @points[(white?.stretch.first else 0)..]
+  points = @points[(noise.find_settling(@points).white?.first else 0)..]
   fallen_to =
     points.filter(point => points.any(other => other.tau < point.tau and other.low > point.high))
   fallen_to.min_by(point => point.high) else points.min_by(point => point.high)

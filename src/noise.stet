@@ -138,6 +138,17 @@ spec fn start_for(kind: Kind, found: [Figure], points: [Point]) -> Int {
   (points.find_last_where(point => is_early(point)) else -1) + 1
 }
 
+// What a curve shows of where a sensor's filter has settled: its white stretch, if it has one, and
+// the first point where drift is sought.
+pub data Settling { white: Stretch?, drift_start: Size }
+
+// A rise or a shelf before the white noise comes from the filter, and isn't drift. With no white
+// noise to go by, the filter is taken to have settled by 1 s.
+pub fn find_settling(points: [Point]) -> Settling {
+  white = find_stretch(points, 0, :white)
+  Settling { white, drift_start: white?.first else start_at_one_second(points) }
+}
+
 // A rate from time stamps is seldom exact, so any time that the report prints as 1 s counts.
 fn start_at_one_second(points: [Point]) -> Size {
   last_early = points.find_last_where(point => point.tau < 0.99995) else return 0
@@ -190,14 +201,18 @@ pub fn figures(points: [Point]) -> List<Figure> {
         and first_rise_is_ruled_out_as_cycle(points, start_for(kind, result, points)))
   }
 
-  // A rise or a shelf before the white noise comes from the sensor's filter, and isn't drift. With
-  // no white noise to go by, the filter is taken to have settled by 1 s.
-  white = find_stretch(points, 0, :white)
-  settled = white?.first else start_at_one_second(points)
+  figures_from(points, find_settling(points))
+}
 
+fn figures_from(points: [Point], settling: Settling) -> List<Figure> {
   var found = List<Figure>()
   for kind in Kind.all {
-    earliest = if kind is :white { white } else { find_stretch(points, settled, kind) }
+    earliest = if kind is :white {
+      settling.white
+    } else {
+      find_stretch(points, settling.drift_start, kind)
+    }
+
     stretch = earliest else continue
     figure = read_figure(points[stretch.first..stretch.last + 1], stretch, kind)
     if not rules_out_as_cycle(points, figure) { found.push(figure) }
@@ -252,13 +267,12 @@ pub fn evidence(points: [Point], kind: Kind) -> Evidence {
     :missing => every point in settled_points(points) { not point.deviation > 0.0 }
   }
 
-  found = figures(points)
+  settling = find_settling(points)
+  found = figures_from(points, settling)
   if found.first_where(figure => figure.kind == kind) is some(figure) { return :figure(figure) }
 
   // A filter makes the start of a curve low, so a ceiling is read only where drift is sought.
-  white = found.first_where(figure => figure.kind is :white)
-  settled = white?.stretch.first else start_at_one_second(points)
-  lowest = ceiling(points[settled..], kind) else return :missing
+  lowest = ceiling(points[settling.drift_start..], kind) else return :missing
   :ceiling(lowest)
 }
 

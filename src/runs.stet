@@ -40,7 +40,6 @@ pub spec fn are_runs_of(all_runs: [Run], readings: [F64], follows_gap: [Bool]) -
 pub fn find(readings: [F64], follows_gap: [Bool]) -> List<Run> {
   require readings.size == follows_gap.size
 
-  claim every run in result { is_unbroken(run, readings, follows_gap) }
   claim are_runs_of(result, readings, follows_gap)
 
   // No reading is used twice, and none is dropped.

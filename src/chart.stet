@@ -50,6 +50,9 @@ pub fn svg(sensors: [Sensor], limits: Limits = Limits {}) -> Text {
   }
 
   height = legend_bottom(sensors, limits) + 16.0
+
+  // `-o` knows a plot by its first two lines and its ending. If you change those, add the new form
+  // to results.stet and keep the old, or `-o` will refuse the program's own plots.
   picture: Html = """
     <svg xmlns="http://www.w3.org/2000/svg" width="{px(width)}" height="{px(height)}" viewBox="0 0 {px(width)} {px(height)}" font-family="Helvetica, Arial, sans-serif" font-size="13" fill="#222">
     <title>Sensor noise over time</title>

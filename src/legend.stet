@@ -62,6 +62,8 @@ fn legend(sensors: [Sensor], limits: Limits) -> Html {
     y += height_of_row(sensor, limits)
   }
 
+  // `-o` knows a plot by the end of this note, which has to come last. If you reword it, add the
+  // new form to results.stet and keep the old, or `-o` will refuse the program's own plots.
   note =
     "± is scatter alone. A figure also reads high where another kind of noise overlaps its stretch."
   "{parts}<text x='{px(left)}' y='{px(legend_bottom(sensors, limits) - 4.0)}' font-size='11' fill='#666'>{note}</text>\n"

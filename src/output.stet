@@ -92,7 +92,7 @@ fn is_stream(path: Path) -> Bool {
 // A recording may be damaged, packed or in a format that this program can't read, so there's no
 // telling one by its looks. Only a result can be told, and that can be made again.
 fn is_replaceable(file: io.File) -> Bool {
-  var start = List.filled(8192, u8(0))
+  var start = List.filled(results.start_size, u8(0))
   size = file.read_at(0, edit start)
   size == 0 or (results.may_begin_with(start[..size]) and results.is_whole(file.read_all()))
 }

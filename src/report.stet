@@ -1,4 +1,8 @@
 // Writes the results as text.
+//
+// `-o` replaces only what results.stet recognizes, and that has its own copy of every line and
+// heading here. If you reword or add one, add the new form there and keep the old, or `-o` will
+// refuse the program's own results. That goes for a noise's title or unit and a verdict's word too.
 import csv
 import printf
 import unicode

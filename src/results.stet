@@ -4,10 +4,18 @@
 // from an earlier version has to be recognized too. So add to them, and take nothing away.
 import csv
 
-// A quick test of a file's first bytes, which spares reading all of a long recording.
+// How many of a file's first bytes `may_begin_with` is given, if the file has so many.
+pub const start_size = 8192
+
+// A quick test of a file's start, which spares reading all of a long recording. It never turns a
+// result away, and `is_whole` decides about whatever it lets through.
 pub fn may_begin_with(start: [u8]) -> Bool {
   (line, rest) = start.cut('\n')
+
+  // A report begins with a sensor's name, which may be longer than `start_size`. All that's known
+  // of a name is that it has no control characters.
   if rest is none { return line.all(byte => byte >= ' ') }
+
   line.starts_with("sensor,") or line.starts_with("<svg ") or line.contains(" Hz, ")
 }
 
@@ -133,6 +141,10 @@ fn is_points_list(text: Str) -> Bool {
       cells[1..].filter_map(cell => cell.to_float()) else return false
     is_in_order = length == 1.0 or (cells[0] == last_name and length > last_length)
     (last_name, last_length) = (cells[0], length)
+
+    // A run of n readings has n - 2 * length + 1 pairs, and n / (2 * length) disjoint ones, rounded
+    // down. That's at most 2 * length pairs for each disjoint one, in any run and so in all of
+    // them.
     is_in_order
       and (low < deviation < high or [low, deviation, high] == [0.0; 3])
       and 1.0 <= disjoint <= pairs <= 2.0 * length * disjoint
